@@ -1,0 +1,53 @@
+// A history is all that happens to a controller, from the moment that it's first switched on.
+import ./inputs { Inputs, Signal }
+
+pub type Seconds = Int where it >= 1
+
+// A time during which no input changes.
+pub data Span { inputs: Inputs, seconds: Seconds }
+
+// Controllers take a history as spans. People read it, and the reducer cuts it, as steps.
+pub type Step = set(Signal, Bool) | wait(Seconds)
+
+pub type History { pub readonly spans: List<Span> = [] }
+
+pub fn History.new() -> History { History {} }
+
+pub fn History.add(edit self, span: Span) {
+  if @spans.last()?.inputs == span.inputs {
+    @spans[@spans.size - 1].seconds += span.seconds
+  } else {
+    @spans.push(span)
+  }
+}
+
+// Every signal starts out false. A change that no wait follows lasts no time, so it's left out.
+pub fn History.from_steps(steps: [Step]) -> History {
+  var history = History(), current = Inputs {}
+  for step in steps {
+    match step {
+      :set(signal, value) => current.signal(signal) = value
+      :wait(seconds) => history.add(Span { inputs: current, seconds })
+    }
+  }
+
+  history
+}
+
+// Returns the fewest steps that give this history.
+pub fn History.steps(self) -> List<Step> {
+  var steps = List<Step>(), previous = Inputs {}
+  for span in @spans {
+    for signal in Signal.all {
+      value = span.inputs.signal(signal)
+      if value != previous.signal(signal) { steps.push(:set(signal, value)) }
+    }
+
+    steps.push(:wait(span.seconds))
+    previous = span.inputs
+  }
+
+  steps
+}
+
+pub fn History.seconds(self) -> Int { @spans.sum(span => span.seconds) }

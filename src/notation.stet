@@ -1,0 +1,72 @@
+// Histories as text, with a step on each line, such as "roof low" or "wait 2m30s".
+import time
+import ./history { History, Seconds, Step }
+import ./inputs { Signal }
+
+pub table Problem | message: LogLine {
+  unknown_step    | "expected a step, such as \"roof low\", \"power off\" or \"wait 5m\""
+  bad_wait        | "a wait is a whole number of seconds, at least one, such as 45s or 1h30m"
+  too_long        | "the history is too long to count its seconds"
+  no_last_wait    | "this change would last no time, so put a wait after it"
+}
+
+pub data BadLine { number: Int, problem: Problem }
+
+pub fn lines(history: History) -> List<Text> { history.steps().map(step => format_step(step)) }
+
+// Unlike time.format_duration, this leaves out the units that are zero.
+pub fn format_seconds(seconds: Seconds) -> Text {
+  var text = ""
+  for (count, unit) in [(seconds / 3600, "h"), (seconds / 60 % 60, "m"), (seconds % 60, "s")] {
+    if count > 0 { text.add("{count}{unit}") }
+  }
+
+  text
+}
+
+fn format_step(step: Step) -> Text {
+  match step {
+    :set(signal, true) => signal.when_set
+    :set(signal, false) => signal.when_cleared
+    :wait(seconds) => "wait {format_seconds(seconds)}"
+  }
+}
+
+// Ignores indentation, blank lines and anything after a #.
+pub fn parse(text: Str) -> History {
+  var steps = List<Step>(), total_seconds = 0, number = 0
+  for index, line in text.lines() {
+    words = line.cut('#').0.trim()
+    if words.is_empty() { continue }
+    number = index + 1
+    step = parse_step(words) catch problem { fail BadLine { number, problem } }
+    if step is :wait(seconds) {
+      total_seconds = total_seconds.checked_add(seconds)
+        else fail BadLine { number, problem: :too_long }
+    }
+
+    steps.push(step)
+  }
+
+  if steps.last() is some(:set(_, _)) { fail BadLine { number, problem: :no_last_wait } }
+  History.from_steps(steps)
+}
+
+fn parse_step(words: Str) -> Step {
+  if words.strip_prefix("wait ") is some(length) {
+    return :wait(parse_seconds(length.trim()) else fail Problem.bad_wait)
+  }
+
+  for signal in Signal.all {
+    if words == signal.when_set { return :set(signal, true) }
+    if words == signal.when_cleared { return :set(signal, false) }
+  }
+
+  fail Problem.unknown_step
+}
+
+fn parse_seconds(text: Str) -> Seconds? {
+  duration = try time.parse_duration(text)
+  if duration.round_down(1s) != duration { return none }
+  Seconds.of(duration.seconds())
+}
