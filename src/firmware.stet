@@ -1,0 +1,13 @@
+// Calls the older controller's C code in firmware/. firmware.c stands in for its circuit board.
+// A call covers whole spans, since one for each second would cost far more than the C code does.
+import ./history { Seconds, Span }
+import ./inputs { Inputs, Switches }
+
+// A part of a span, with what the filter reads all through it. There are no readings without power,
+// or until every switch has settled.
+pub data FilteredSpan { inputs: Inputs, readings: Switches?, seconds: Seconds }
+
+pub port Firmware {
+  // Runs only the switch filter, from power-up.
+  filter(spans: [Span]) readonly -> List<FilteredSpan>
+}
