@@ -1,9 +1,12 @@
 // The C side of firmware.stet. It plays the circuit board's part: wiring, power and a tick a second.
 // files: firmware
-// cc: -O2 -Ifirmware firmware/filter.c
+// cc: -O2 -Ifirmware firmware/filter.c firmware/pumpctl.c
 #include "stet.h"
 
+#include <stdlib.h>
+
 #include "filter.h"
+#include "pumpctl.h"
 
 static uint8_t pack_switches(Switches switches) {
   return (switches.roof_low ? SW_ROOF_LOW : 0) | (switches.roof_full ? SW_ROOF_FULL : 0) |
@@ -39,4 +42,73 @@ static FilteredSpanList firmware_filter(SpanList spans) {
     }
   }
   return filtered;
+}
+
+struct Board {
+  struct pumpctl controller;
+  Status status;  // in the last second
+};
+
+static const Status no_power = {Status_off, .off = Reason_no_power};
+
+static const Status status_of_state[] = {
+    [PUMP_UNDERGROUND] = {Status_running, .running = Source_underground},
+    [PUMP_BOREWELL] = {Status_running, .running = Source_borewell},
+    [OFF_UNSETTLED] = {Status_off, .off = Reason_unsettled},
+    [OFF_ROOF_FULL] = {Status_off, .off = Reason_roof_full},
+    [OFF_IDLE] = {Status_off, .off = Reason_idle},
+    [OFF_NO_SOURCE] = {Status_off, .off = Reason_no_source},
+    [OFF_RESTING] = {Status_off, .off = Reason_resting},
+    [OFF_SOURCE_EMPTY] = {Status_off, .off = Reason_source_empty},
+    [OFF_NO_FLOW] = {Status_off, .off = Reason_no_flow},
+    [OFF_RUN_LIMIT] = {Status_off, .off = Reason_run_limit},
+};
+
+static bool same_status(Status a, Status b) {
+  return a.kind == b.kind && (a.kind == Status_running ? a.running == b.running : a.off == b.off);
+}
+
+static bool has_flow(Status pump, Inputs inputs) {
+  if (pump.kind != Status_running) return false;
+  return !(pump.running == Source_borewell ? inputs.borewell_line_dry : inputs.underground_line_dry);
+}
+
+static void tick(Board *board, Inputs inputs) {
+  if (inputs.power_cut) {
+    board->status = no_power;
+    return;
+  }
+
+  if (same_status(board->status, no_power)) pumpctl_boot(&board->controller);
+  struct pumpctl_pins pins = {
+      .contacts = pack_switches(inputs.contacts),
+      .flow = has_flow(board->status, inputs),
+      .reset = inputs.reset_pressed,
+  };
+  board->status = status_of_state[pumpctl_tick(&board->controller, pins)];
+}
+
+static Board *firmware_Board_new(void) {
+  Board *board = malloc(sizeof *board);
+  if (!board) abort();
+  *board = (Board){.status = no_power};
+  return board;
+}
+
+static void firmware_free_Board(Board *self) { free(self); }
+
+static StretchList firmware_Board_play(Board *self, SpanList spans) {
+  StretchList timeline = {0};
+  for (size_t i = 0; i < spans.size; i++) {
+    for (int64_t second = 0; second < spans.data[i].seconds; second++) {
+      Status before = self->status;
+      tick(self, spans.data[i].inputs);
+      if (timeline.size > 0 && same_status(self->status, before)) {
+        timeline.data[timeline.size - 1].seconds++;
+      } else {
+        stet_push(&timeline, (Stretch){.status = self->status, .seconds = 1});
+      }
+    }
+  }
+  return timeline;
 }

@@ -2,12 +2,22 @@
 // A call covers whole spans, since one for each second would cost far more than the C code does.
 import ./history { Seconds, Span }
 import ./inputs { Inputs, Switches }
+import ./timeline { Stretch }
 
 // A part of a span, with what the filter reads all through it. There are no readings without power,
 // or until every switch has settled.
 pub data FilteredSpan { inputs: Inputs, readings: Switches?, seconds: Seconds }
 
+// The whole older controller, with its filter and its memory.
+pub foreign type Board
+
 pub port Firmware {
   // Runs only the switch filter, from power-up.
   filter(spans: [Span]) readonly -> List<FilteredSpan>
+
+  // A controller with nothing in its memory, which has just been switched on.
+  Board.new() -> Board
+
+  // Runs on through these spans, and returns the timeline for them.
+  Board.play(edit self, spans: [Span]) -> List<Stretch>
 }

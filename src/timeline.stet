@@ -1,0 +1,31 @@
+// What a controller does with the pump, and why.
+import ./history { Seconds }
+
+pub type Source = underground | borewell
+
+pub table Reason | words: Str {
+  no_power       | "no power"
+  unsettled      | "switches not settled"
+  roof_full      | "roof full"
+  idle           | "no fill in progress"
+  no_source      | "no usable source"
+  resting        | "resting"
+  mains_wait     | "waiting for steady power"
+  source_empty   | "source empty"
+  no_flow        | "no flow, so a fault"
+  run_limit      | "run limit"
+  changeover     | "underground tank usable again"
+}
+
+pub type Status = running(Source) | off(Reason)
+
+// Returns none if the pump is off.
+pub fn Status.source(self) -> Source? {
+  match self {
+    :running(source) => source
+    :off(_) => none
+  }
+}
+
+// A timeline is a list of these, one after another, and neighbors differ in their status.
+pub data Stretch { status: Status, seconds: Seconds }
