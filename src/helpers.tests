@@ -1,4 +1,5 @@
-import ./history { History }
+import ./history { History, Span }
+import ./inputs { Inputs, Signal, Switches }
 import ./notation
 import ./timeline { Stretch }
 
@@ -17,4 +18,27 @@ pub fn describe(stretches: [Stretch]) -> Text {
   })
 
   parts.join(", ")
+}
+
+// Lengths near the filter's, a fault's, a rest's and a run's, so that generated histories reach
+// them.
+pub table Pause | seconds: Int {
+  glitch        | 1
+  settling      | 4
+  filtered      | 9
+  dry_run       | 40
+  short_rest    | 181
+  long_rest     | 700
+  whole_run     | 2400
+}
+
+// Each signal in turn flips, and a pause follows. The roof begins low, so that the pumps have work.
+pub fn flipping(flips: [(Signal, Pause)]) -> History {
+  var history = History(), current = Inputs { contacts: Switches { roof_low: true } }
+  for (signal, pause) in flips {
+    current.signal(signal) = not current.signal(signal)
+    history.add(Span { inputs: current, seconds: pause.seconds })
+  }
+
+  history
 }

@@ -9,7 +9,10 @@ pub data Span { inputs: Inputs, seconds: Seconds }
 // Controllers take a history as spans. People read it, and the reducer cuts it, as steps.
 pub type Step = set(Signal, Bool) | wait(Seconds)
 
-pub type History { pub readonly spans: List<Span> = [] }
+pub type History {
+  pub readonly spans: List<Span> = [],
+  starts: List<Int> = [],  // the second in which each span begins
+}
 
 pub fn History.new() -> History { History {} }
 
@@ -17,6 +20,7 @@ pub fn History.add(edit self, span: Span) {
   if @spans.last()?.inputs == span.inputs {
     @spans[@spans.size - 1].seconds += span.seconds
   } else {
+    @starts.push(@seconds())
     @spans.push(span)
   }
 }
@@ -50,4 +54,22 @@ pub fn History.steps(self) -> List<Step> {
   steps
 }
 
-pub fn History.seconds(self) -> Int { @spans.sum(span => span.seconds) }
+pub fn History.seconds(self) -> Int {
+  last = @spans.last() else return 0
+  @starts[@spans.size - 1] + last.seconds
+}
+
+// Returns the seconds in from..until, as a history of their own.
+pub fn History.between(self, from: Int, until: Int) -> History {
+  require 0 <= from < until <= @seconds()
+
+  var part = History()
+  first = @starts.partition_point(start => start <= from) - 1
+  for index in first..@starts.partition_point(start => start < until) {
+    span = @spans[index]
+    seconds = min(@starts[index] + span.seconds, until) - max(@starts[index], from)
+    part.add(Span { inputs: span.inputs, seconds })
+  }
+
+  part
+}

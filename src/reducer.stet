@@ -1,0 +1,93 @@
+// Cuts a history down to what a disagreement needs, by replaying smaller ones on new controllers.
+import ./history { History }
+import ./shadow { Actions, Phase }
+
+// Returns a history in whose last second both controllers act as they did when the disagreement
+// began, and for the same reasons. Without any one step, or any one second, they never would.
+pub fn reduce(history: History, disagreement: Phase) -> History {
+  var search = Search { goal: disagreement.actions, best: lead_up(history, disagreement) }
+
+  // A long history that's cut carelessly often has a like disagreement with some other cause. So
+  // the disagreement has to stay in the last second until too little is left for that.
+  search.shrink()
+  search.may_end_early = true
+  search.shrink()
+  search.best
+}
+
+// Looks back only as far as it must, so that a late disagreement costs no more than an early one.
+fn lead_up(history: History, disagreement: Phase) -> History {
+  end = disagreement.start + 1
+  var seconds = 1
+  loop {
+    part = history.between(end - seconds, end)
+    if first_time(part, disagreement.actions, seconds - 1) is not none { return part }
+    if seconds == end {
+      panic("a disagreement didn't happen again when its history was replayed")
+    }
+
+    seconds = min(seconds * 2, end)
+  }
+}
+
+fn first_time(history: History, goal: Actions, from: Int) -> Int? {
+  shadow.compare(history).first_where(phase => phase.start >= from and phase.actions == goal)?.start
+}
+
+type Search { goal: Actions, best: History, may_end_early: Bool = false }
+
+fn Search.shrink(edit self) {
+  loop {
+    before = @best
+    @drop_steps()
+    @shorten_waits()
+    if @best == before { return }
+  }
+}
+
+// Keeps the candidate, up to the disagreement, if it has one of the right kind.
+fn Search.attempt(edit self, candidate: History) -> Bool {
+  from = if @may_end_early { 0 } else { candidate.seconds() - 1 }
+  time = first_time(candidate, @goal, from) else return false
+  @best = candidate.between(0, time + 1)
+  true
+}
+
+// Tries without each half of the steps, then each quarter, and so on down to single steps.
+fn Search.drop_steps(edit self) {
+  var steps = @best.steps()
+  var count = steps.size
+  while count > 1 {
+    count = count.ceil_div(2)
+    var at = 0
+    while at < steps.size {
+      if @attempt(History.from_steps(steps[..at] + steps[min(at + count, steps.size)..])) {
+        steps = @best.steps()
+      } else {
+        at += count
+      }
+    }
+  }
+}
+
+// Tries to take half off each wait, then a quarter, and so on down to a second.
+fn Search.shorten_waits(edit self) {
+  var index = 0
+  while index < @best.spans.size {
+    var cut = @best.spans[index].seconds / 2
+    while cut > 0 and index < @best.spans.size {
+      if cut >= @best.spans[index].seconds or not @attempt(shortened(@best, index, cut)) {
+        cut /= 2
+      }
+    }
+
+    index += 1
+  }
+}
+
+fn shortened(history: History, index: Int, cut: Int) -> History {
+  var spans = copy history.spans, shorter = History()
+  spans[index].seconds -= cut
+  for span in spans { shorter.add(span) }
+  shorter
+}
