@@ -38,7 +38,7 @@ type Search { goal: Actions, best: History, may_end_early: Bool = false }
 
 fn Search.shrink(edit self) {
   loop {
-    before = @best
+    before = copy @best
     @drop_steps()
     @shorten_waits()
     if @best == before { return }

@@ -14,7 +14,7 @@ pub table Reason | words: Str {
   source_empty   | "source empty"
   no_flow        | "no flow, so a fault"
   run_limit      | "run limit"
-  changeover     | "underground tank usable again"
+  changeover     | "underground is usable"
 }
 
 pub type Status = running(Source) | off(Reason)

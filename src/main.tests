@@ -1,0 +1,49 @@
+// These tests run the real main, and the real C code, on a simulated machine.
+import server/scenarios { CommandResult, run_command }
+
+fn with_tool(scene: fn()) { scenarios.run(main, autostart: false, scene) }
+
+test "a replay prints both timelines and a reduced history" with scenarios {
+  input =
+    "wait 6h\nroof low\nwait 10m\npower off\nwait 1h\npower on\nwait 20m\nroof full\nwait 1h\n"
+  expected = """
+    Day 1
+                old                         new
+      00:00:00  off: switches not settled   off: switches not settled
+      06:00:07  starts: underground         starts: underground
+      06:10:00  stops: no power             stops: no power
+      07:10:03  starts: underground         off: resting                    #1
+      07:14:57  runs on: underground        starts: underground
+      07:30:07  stops: roof full            stops: roof full
+
+    1 disagreement, reduced to 1 history.
+
+    Old starts: underground. New off: resting.
+      #1 on day 1 at 07:10:03, for 4m54s
+          roof low
+          wait 4s
+          power off
+          wait 1s
+          power on
+          wait 4s
+
+    """
+  with_tool(() => {
+    expect run_command("replay", input: input) == CommandResult { stdout: expected }
+  })
+}
+
+test "an empty history has no disagreement" with scenarios {
+  with_tool(() => {
+    expect run_command("replay", input: "")
+      == CommandResult { stdout: "The controllers never disagree.\n" }
+  })
+}
+
+test "a mistake in a history is reported with its line" with scenarios {
+  stderr = "rooftop: line 2: this change would last no time, so put a wait after it\n"
+  with_tool(() => {
+    expect run_command("replay", input: "wait 1s\nroof low\n")
+      == CommandResult { exit_code: 1, stderr }
+  })
+}

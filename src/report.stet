@@ -1,0 +1,84 @@
+// What the command prints: both timelines, day by day, and then the reduced histories.
+import ./history { History }
+import ./notation
+import ./reducer
+import ./shadow { Action, Actions, Phase }
+
+pub fn write(history: History) -> Text {
+  phases = shadow.compare(history)
+  timelines(phases) + disagreements(history, phases.filter(phase => phase.is_disagreement()))
+}
+
+const day_seconds = 24 * 60 * 60
+
+fn day_number(second: Int) -> Int { second / day_seconds + 1 }
+
+fn time_of_day(second: Int) -> Text {
+  [second / 3600 % 24, second / 60 % 60, second % 60].map(part => part.zero_pad(2)).join(":")
+}
+
+fn describe(action: Action) -> Text {
+  match action.status {
+    :running(source) if action.previous == source => "runs on: {source.name}"
+    :running(source) => "starts: {source.name}"
+    :off(reason) if action.previous is none => "off: {reason.words}"
+    :off(reason) => "stops: {reason.words}"
+  }
+}
+
+fn row(time: Str, older: Str, newer: Str, note: Str) -> Text {
+  "  {time.pad_end(10)}{older.pad_end(28)}{newer.pad_end(32)}{note}".trim_end() + "\n"
+}
+
+fn timelines(phases: [Phase]) -> Text {
+  var text = "", number = 0
+  for today in phases.chunks_by(phase => day_number(phase.start)) {
+    text.add("Day {day_number(today[0].start)}\n")
+    text.add(row("", "old", "new", ""))
+    for phase in today {
+      var note = ""
+      if phase.is_disagreement() {
+        number += 1
+        note = "#{number}"
+      }
+
+      actions = phase.actions
+      text.add(
+        row(time_of_day(phase.start), describe(actions.older), describe(actions.newer), note)
+      )
+    }
+
+    text.add("\n")
+  }
+
+  text
+}
+
+// Disagreements that reduce to the same history are listed together, above one copy of it.
+fn disagreements(history: History, found: [Phase]) -> Text {
+  if found.is_empty() { return "The controllers never disagree.\n" }
+
+  var indexes_by_history = Map<List<Text>, List<Int>>()
+  for index, phase in found {
+    indexes_by_history.get_or_insert(notation.lines(reducer.reduce(history, phase)), []).push(index)
+  }
+
+  count = found.size.with_noun("disagreement", "disagreements")
+  var text = "{count}, reduced to {indexes_by_history.size.with_noun("history", "histories")}.\n"
+  for steps, indexes in indexes_by_history {
+    text.add("\n{headline(found[indexes[0]].actions)}\n")
+    for index in indexes { text.add("  #{index + 1} {occasion(found[index])}\n") }
+    for step in steps { text.add("      {step}\n") }
+  }
+
+  text
+}
+
+fn headline(actions: Actions) -> Text {
+  "Old {describe(actions.older)}. New {describe(actions.newer)}."
+}
+
+fn occasion(phase: Phase) -> Text {
+  length = notation.format_seconds(phase.seconds)
+  "on day {day_number(phase.start)} at {time_of_day(phase.start)}, for {length}"
+}
