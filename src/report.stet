@@ -1,4 +1,5 @@
 // What the command prints: both timelines, day by day, and then the reduced histories.
+import ./days { day_seconds }
 import ./history { History }
 import ./notation
 import ./reducer
@@ -8,8 +9,6 @@ pub fn write(history: History) -> Text {
   phases = shadow.compare(history)
   timelines(phases) + disagreements(history, phases.filter(phase => phase.is_disagreement()))
 }
-
-const day_seconds = 24 * 60 * 60
 
 fn day_number(second: Int) -> Int { second / day_seconds + 1 }
 
