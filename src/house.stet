@@ -1,0 +1,118 @@
+// The tanks, pipes and float switches, a second at a time. Water is in millilitres.
+import random { Rng }
+import ./days { Episode, Event }
+import ./inputs { Inputs, Signal, Switches }
+import ./timeline { Source }
+
+const underground_pump_rate = 450
+const borewell_pump_rate = 300
+const borewell_recharge_rate = 50
+const bounce_seconds = 6
+
+data Tank { capacity: Int, water: Int }
+
+// What doesn't fit overflows.
+fn Tank.pour(edit self, amount: Int) { @water = min(@water + amount, @capacity) }
+
+// Returns what there was to draw.
+fn Tank.draw(edit self, wanted: Int) -> Int {
+  amount = min(wanted, @water)
+  @water -= amount
+  amount
+}
+
+// A float lifts at one level and drops at a lower one, and its contact bounces when it does.
+data Float { drops_at: Int, lifts_at: Int, is_up: Bool, bounce_left: Int = 0 }
+
+// Returns whether the float's wire says that it's up.
+fn Float.sense(edit self, switch: Signal, tank: Tank, events: [Event], edit rng: Rng) -> Bool {
+  is_pushed = if @is_up { tank.water <= @drops_at } else { tank.water >= @lifts_at }
+  if is_pushed and not events.has(:stuck(switch)) {
+    @is_up = not @is_up
+    @bounce_left = bounce_seconds
+  }
+
+  if @bounce_left > 0 {
+    @bounce_left -= 1
+    return rng.chance(0.5)
+  }
+
+  if events.has(:noisy(switch)) and rng.chance(0.25) { not @is_up } else { @is_up }
+}
+
+pub type House {
+  rng: Rng,
+  now: Int = 0,
+  episodes: List<Episode> = [],
+  events: List<Event> = [],  // those of the episodes that are going on now
+  roof: Tank = Tank { capacity: 1_000_000, water: 600_000 },
+  underground: Tank = Tank { capacity: 4_000_000, water: 1_200_000 },
+  borewell: Tank = Tank { capacity: 700_000, water: 700_000 },
+  roof_low: Float = Float { drops_at: 300_000, lifts_at: 350_000, is_up: true },
+  roof_full: Float = Float { drops_at: 900_000, lifts_at: 950_000, is_up: false },
+  underground_low: Float = Float { drops_at: 200_000, lifts_at: 300_000, is_up: true },
+  borewell_low: Float = Float { drops_at: 100_000, lifts_at: 300_000, is_up: true },
+  pub readonly inputs: Inputs = Inputs {},  // in this second
+}
+
+pub fn House.new(seed: Int) -> House {
+  var house = House { rng: random.new(seed) }
+  house.begin_second()
+  house
+}
+
+// Spends this second with the pump drawing from that source, or off.
+pub fn House.advance(edit self, pump: Source?) {
+  @move_water(pump)
+  @now += 1
+  @begin_second()
+}
+
+fn House.move_water(edit self, pump: Source?) {
+  if pump is some(source) and not @events.has(:airlock(source)) {
+    lifted = match source {
+      :underground => @underground.draw(underground_pump_rate)
+      :borewell => @borewell.draw(borewell_pump_rate)
+    }
+
+    @roof.pour(lifted)
+  }
+
+  @borewell.pour(borewell_recharge_rate)
+  for event in @events {
+    if event is :tap(rate) { _ = @roof.draw(rate) }
+    if event is :delivery(rate) { @underground.pour(rate) }
+  }
+}
+
+fn House.begin_second(edit self) {
+  now = @now
+  if now % days.day_seconds == 0 {
+    @episodes.retain(episode => episode.end > now)
+    @episodes.append(days.plan(edit @rng, now))
+  }
+
+  @events.clear()
+  for episode in @episodes {
+    if episode.start <= now < episode.end { @events.push(episode.event) }
+  }
+
+  @inputs = Inputs {
+    power_cut: @events.has(:power_cut),
+    contacts: Switches {
+      roof_low: not @roof_low.sense(:roof_low, @roof, @events, edit @rng),
+      roof_full: @roof_full.sense(:roof_full, @roof, @events, edit @rng),
+      underground_empty: not @underground_low.sense(
+        :underground_empty,
+        @underground,
+        @events,
+        edit @rng,
+      ),
+      borewell_empty: not @borewell_low.sense(:borewell_empty, @borewell, @events, edit @rng),
+    },
+    underground_line_dry: @underground.water < underground_pump_rate
+      or @events.has(:airlock(:underground)),
+    borewell_line_dry: @borewell.water < borewell_pump_rate or @events.has(:airlock(:borewell)),
+    reset_pressed: @events.has(:reset),
+  }
+}
