@@ -112,3 +112,8 @@ static StretchList firmware_Board_play(Board *self, SpanList spans) {
   }
   return timeline;
 }
+
+static Stretch firmware_Board_preview(Board *self, Span span) {
+  Board spare = *self;
+  return firmware_Board_play(&spare, (SpanList){&span, 1}).data[0];
+}

@@ -20,4 +20,7 @@ pub port Firmware {
 
   // Runs on through these spans, and returns the timeline for them.
   Board.play(edit self, spans: [Span]) -> List<Stretch>
+
+  // Returns the first stretch that playing this span would give, and leaves the board as it is.
+  Board.preview(self, span: Span) readonly -> Stretch
 }

@@ -3,15 +3,24 @@ import io
 import ./history { History }
 import ./notation
 import ./report
+import ./simulation { DayCount }
 
 // Shadows an older pump controller with its replacement, and shows where they disagree.
 type Command =
-  | replay  // give both a history from standard input
+  | simulate(Simulate)  // give both the same simulated days
+  | replay              // give both a history from standard input
+
+data Simulate {
+  days: DayCount = 3,  // how many days to simulate
+  seed: Int = 1,       // the same seed gives the same days
+}
 
 Command is cli.Cli
+Simulate is cli.Cli
 
 fn history_for(command: Command) -> History {
   match command {
+    :simulate(options) => simulation.record(options.seed, options.days)
     :replay => notation.parse(io.read_stdin().utf8_lossy())
   }
 }

@@ -47,3 +47,11 @@ test "a mistake in a history is reported with its line" with scenarios {
       == CommandResult { exit_code: 1, stderr }
   })
 }
+
+test "a number of days that can't be simulated is refused" with scenarios {
+  days = each("0", "-1", "9223372036854775807")
+  with_tool(() => {
+    outcome = run_command("simulate --days={days}")
+    expect outcome.exit_code == 2 and outcome.stderr.contains("has to be at least 1")
+  })
+}
