@@ -1,4 +1,5 @@
 // What the command prints: both timelines, day by day, and then the reduced histories.
+import ./chart
 import ./days { day_seconds }
 import ./history { History }
 import ./notation
@@ -7,7 +8,8 @@ import ./shadow { Action, Actions, Phase }
 
 pub fn write(history: History) -> Text {
   phases = shadow.compare(history)
-  timelines(phases) + disagreements(history, phases.filter(phase => phase.is_disagreement()))
+  found = phases.filter(phase => phase.is_disagreement())
+  timelines(history, phases) + disagreements(history, found)
 }
 
 fn day_number(second: Int) -> Int { second / day_seconds + 1 }
@@ -29,28 +31,37 @@ fn row(time: Str, older: Str, newer: Str, note: Str) -> Text {
   "  {time.pad_end(10)}{older.pad_end(28)}{newer.pad_end(32)}{note}".trim_end() + "\n"
 }
 
-fn timelines(phases: [Phase]) -> Text {
-  var text = "", number = 0
-  for today in phases.chunks_by(phase => day_number(phase.start)) {
-    text.add("Day {day_number(today[0].start)}\n")
-    text.add(row("", "old", "new", ""))
-    for phase in today {
-      var note = ""
-      if phase.is_disagreement() {
-        number += 1
-        note = "#{number}"
-      }
-
-      actions = phase.actions
-      text.add(
-        row(time_of_day(phase.start), describe(actions.older), describe(actions.newer), note)
-      )
-    }
-
-    text.add("\n")
+// A whole day gets a chart, and any day gets a line for each start or stop.
+fn timelines(history: History, phases: [Phase]) -> Text {
+  var text = "", disagreement_count = 0
+  for midnight in 0..history.seconds() by day_seconds {
+    end = midnight + day_seconds
+    first = phases.partition_point(phase => phase.start + phase.seconds <= midnight)
+    today = phases[first..phases.partition_point(phase => phase.start < end)]
+    text.add("Day {day_number(midnight)}\n")
+    if end <= history.seconds() { text.add("{chart.draw(history, today, midnight)}\n") }
+    text.add(changes(today.filter(phase => phase.start >= midnight), edit disagreement_count))
   }
 
   text
+}
+
+fn changes(phases: [Phase], edit disagreement_count: Int) -> Text {
+  if phases.is_empty() { return "  Neither pump starts or stops.\n\n" }
+
+  var text = row("", "old", "new", "")
+  for phase in phases {
+    var note = ""
+    if phase.is_disagreement() {
+      disagreement_count += 1
+      note = "#{disagreement_count}"
+    }
+
+    Actions { older, newer } = phase.actions
+    text.add(row(time_of_day(phase.start), describe(older), describe(newer), note))
+  }
+
+  text + "\n"
 }
 
 // Disagreements that reduce to the same history are listed together, above one copy of it.
