@@ -1,4 +1,7 @@
-import ./helpers
+import ./helpers { Pause }
+import ./inputs { Signal }
+import ./simulation
+import ./timeline { Source }
 
 const flicker = "power off; wait 1s; power on"
 
@@ -53,4 +56,80 @@ test "a rest is put on hold during a cut" {
 test "it waits for 2 minutes of unbroken power" {
   expect timeline_of("roof low; {flicker}; wait 90s; {flicker}; wait 3m")
     .ends_with("mains_wait 1m27s, no_power 1s, unsettled 3s, mains_wait 1m57s, underground 1m")
+}
+
+type Breach = no_power | empty_or_full | fault_ignored | short_rest | needless_borewell
+
+// Judges a pump's timeline by the spec's rules, from the outside. The controller's claims don't
+// cover its wiring, and this does.
+fn breaches(history: History, stretches: [Stretch]) -> Set<Breach> {
+  pumps = stretches.flat_map(stretch => List.filled(stretch.seconds, stretch.status.source()))
+  var found = Set<Breach>(), faults = Set<Source>()
+  var now = 0, ran = 0, rested = 0, dry = 0
+  for span in Firmware.filter(history.spans) {
+    for _ in 0..span.seconds {
+      previous = if now > 0 { pumps[now - 1] } else { none }
+      has_power = not span.inputs.power_cut
+      if has_power and span.inputs.reset_pressed { faults = Set() }
+      is_dry = (previous == :underground and span.inputs.underground_line_dry)
+        or (previous == :borewell and span.inputs.borewell_line_dry)
+      dry = if has_power and is_dry { dry + 1 } else { 0 }
+      if dry >= 30 and previous is some(source) { _ = faults.add(source) }
+
+      if pumps[now] is some(source) {
+        if previous != source {
+          if ran > 0 and (rested < 180 or 2 * rested < ran) { _ = found.add(:short_rest) }
+          ran = 0
+        }
+
+        if breach_by_running(source, span, faults) is some(breach) { _ = found.add(breach) }
+        ran += 1
+        rested = 0
+      } else if has_power {
+        rested += 1
+      }
+
+      now += 1
+    }
+  }
+
+  found
+}
+
+fn breach_by_running(source: Source, span: FilteredSpan, faults: Set<Source>) -> Breach? {
+  if span.inputs.power_cut { return :no_power }
+  readings = span.readings else return :empty_or_full
+  is_empty = if source == :borewell { readings.borewell_empty } else { readings.underground_empty }
+  if is_empty or readings.roof_full { return :empty_or_full }
+  if faults.has(source) { return :fault_ignored }
+  if source == :borewell and not readings.underground_empty and not faults.has(:underground) {
+    return :needless_borewell
+  }
+
+  none
+}
+
+test "it keeps the rules through generated histories" (flips: List<(Signal, Pause)>) {
+  history = helpers.flipping(flips)
+  expect breaches(history, play(history)) == Set()
+}
+
+fn old_breaches(history: History) -> Set<Breach> {
+  var board = firmware.Board.new()
+  breaches(history, board.play(history.spans))
+}
+
+test "it keeps the rules through a simulated fortnight, in which the old one's rests are short" {
+  history = simulation.record(5, 14)
+  expect breaches(history, play(history)) == Set()
+  expect old_breaches(history).keys() == [:short_rest]
+}
+
+test "it leaves the borewell when a tanker comes, and the old controller doesn't" {
+  history =
+    helpers.history_of("roof low; underground empty; wait 5m; underground not empty; wait 1h")
+  expect breaches(history, play(history)) == Set()
+
+  // Its 10-minute rest is also too short for the 40 minutes that it runs.
+  expect old_breaches(history).keys() == [:needless_borewell, :short_rest]
 }
