@@ -21,7 +21,12 @@ fn lead_up(history: History, disagreement: Phase) -> History {
   var seconds = 1
   loop {
     part = history.between(end - seconds, end)
-    if first_time(part, disagreement.actions, seconds - 1) is not none { return part }
+    times = occurrences(part, disagreement.actions)
+    if times.last() == seconds - 1 { return part }
+
+    // With a switch that's stuck for weeks, the pumps cycle and the same disagreement keeps coming
+    // round. Those inputs alone explain it, so there's no need to go back to where they began.
+    if part.spans.size == 1 and times.size > 1 { return part.between(0, times[0] + 1) }
     if seconds == end {
       panic("a disagreement didn't happen again when its history was replayed")
     }
@@ -30,8 +35,8 @@ fn lead_up(history: History, disagreement: Phase) -> History {
   }
 }
 
-fn first_time(history: History, goal: Actions, from: Int) -> Int? {
-  shadow.compare(history).first_where(phase => phase.start >= from and phase.actions == goal)?.start
+fn occurrences(history: History, goal: Actions) -> List<Int> {
+  shadow.compare(history).filter(phase => phase.actions == goal).map(phase => phase.start)
 }
 
 type Search { goal: Actions, best: History, may_end_early: Bool = false }
@@ -48,7 +53,7 @@ fn Search.shrink(edit self) {
 // Keeps the candidate, up to the disagreement, if it has one of the right kind.
 fn Search.attempt(edit self, candidate: History) -> Bool {
   from = if @may_end_early { 0 } else { candidate.seconds() - 1 }
-  time = first_time(candidate, @goal, from) else return false
+  time = occurrences(candidate, @goal).first_where(start => start >= from) else return false
   @best = candidate.between(0, time + 1)
   true
 }

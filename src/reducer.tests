@@ -52,3 +52,12 @@ test "a reduced history ends in its disagreement, and has no step or second to s
     }
   }
 }
+
+test "a disagreement that keeps coming round is traced back one cycle, and not for weeks" {
+  whole = helpers.history_of("roof low; wait 30d")
+  latest =
+    shadow.compare(whole).last_where(phase => phase.is_disagreement()) else panic("they agree")
+
+  // Cycles of 50 and 60 minutes line up every 5 hours.
+  expect lead_up(whole, latest).seconds() <= 5 * 3600
+}
