@@ -20,3 +20,18 @@
 4. The borewell is chosen only when the underground tank can't be used.
 5. When the roof needs water and nothing forbids pumping, the pump runs.
 6. Every disagreement is reported, with a history that really shows it.
+
+## Other rules
+- A disagreement begins whenever a pump starts or stops and the two then differ, in whether they run
+  or in their source. It ends at the next start or stop. Being off for different reasons isn't one.
+- Disagreements that reduce to the same history are listed together, above one copy of it.
+- A history begins with new controllers and steady power. The filter has its first readings in the
+  fourth second, and does again after each cut.
+- A reduced history is of switch contacts and not of water, so a tank may empty in seconds there.
+- A roof that reads both low and full is taken as full.
+- A run that reaches 40 minutes ends the fill, unless the roof still reads low.
+- Changing source stops the pump, so it takes a rest. So does a run that a cut ends.
+- The reset button does nothing while the power is off.
+- A cut restarts the count of dry seconds toward a fault.
+- A history has to end with a wait, unless it's empty.
+- Only a whole day gets a chart. A column is 20 minutes, and shows the last source used in it.
