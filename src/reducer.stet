@@ -1,5 +1,5 @@
 // Cuts a history down to what a disagreement needs, by replaying smaller ones on new controllers.
-import ./history { History }
+import ./history { History, Seconds, Span }
 import ./shadow { Actions, Phase }
 
 // Returns a history in whose last second both controllers act as they did when the disagreement
@@ -47,6 +47,7 @@ fn Search.shrink(edit self) {
     @drop_steps()
     @shorten_waits()
     if @best == before { return }
+    @repeat_cuts(before)
   }
 }
 
@@ -94,5 +95,25 @@ fn shortened(history: History, index: Int, cut: Int) -> History {
   var spans = copy history.spans, shorter = History()
   spans[index].seconds -= cut
   for span in spans { shorter.add(span) }
+  shorter
+}
+
+// A run and its rest can only shrink in step, a few seconds in each round. This takes all that has
+// come off the waits since `before` off them again, so the cuts double for as long as that works.
+fn Search.repeat_cuts(edit self, before: History) {
+  while cut_again(before, @best) is some(candidate) {
+    if not @attempt(candidate) { return }
+  }
+}
+
+// Returns none unless the two have the same inputs, and no wait would be used up.
+fn cut_again(before: History, after: History) -> History? {
+  if before.spans.map(span => span.inputs) != after.spans.map(span => span.inputs) { return none }
+  var shorter = History()
+  for index, span in after.spans {
+    cut = before.spans[index].seconds - span.seconds
+    shorter.add(Span { inputs: span.inputs, seconds: try Seconds.of(span.seconds - cut) })
+  }
+
   shorter
 }

@@ -61,3 +61,14 @@ test "a disagreement that keeps coming round is traced back one cycle, and not f
   // Cycles of 50 and 60 minutes line up every 5 hours.
   expect lead_up(whole, latest).seconds() <= 5 * 3600
 }
+
+test "a run and its rest shrink together by doubling cuts" {
+  // The old controller's 10 minutes of rest are over, and the new one's rest ends in the last
+  // second.
+  before = helpers.history_of("roof low; wait 2296s; underground empty; wait 1158s")
+  ending = shadow.compare(before).last() else panic("the history isn't empty")
+  best = helpers.history_of("roof low; wait 2294s; underground empty; wait 1157s")
+  var search = Search { goal: ending.actions, best }
+  search.repeat_cuts(before)
+  expect search.best.spans.map(span => span.seconds) == [2296 - 1024, 1158 - 512]
+}
