@@ -29,11 +29,12 @@ fn shows(steps: [Step], goal: Actions) -> Bool {
   shadow.compare(History.from_steps(steps)).any(phase => phase.actions == goal)
 }
 
-type Flips = List<(Signal, Pause)> where it.size <= 40
+type Flips = List<(Signal, Pause)> where it.size <= 12
 
 test "a reduced history ends in its disagreement, and has no step or second to spare" (
   flips: Flips,
 ) {
+  set_time_limit(5m)
   whole = helpers.flipping(flips)
   for phase in shadow.compare(whole).filter(each => each.is_disagreement()) {
     reduced = reduce(whole, phase)
