@@ -32,7 +32,7 @@ The last of those prints this, in part. U is the underground tank and B is the b
           power on
           wait 4s
 
-A simulated year takes about half a minute.
+A simulated year takes about 15 seconds.
 
 ## Replaying a history
 `replay` reads a reduced history, or one of your own, from standard input.
