@@ -1,7 +1,7 @@
 import ./history { History, Span }
 import ./inputs { Inputs, Signal, Switches }
 import ./notation
-import ./timeline { Stretch }
+import ./timeline { Source, Stretch }
 
 // Reads steps with semicolons between them.
 pub fn history_of(steps: Str) -> History { notation.parse(steps.replace(";", "\n")) }
@@ -20,6 +20,14 @@ pub fn describe(stretches: [Stretch]) -> Text {
   parts.join(", ")
 }
 
+// Gives the source that's pumped in each second, or none if the pump is off.
+pub fn pump_by_second(stretches: [Stretch]) -> List<Source?> {
+  stretches.flat_map(stretch => {
+    pump: Source? = if stretch.status is :running(source) { source } else { none }
+    List.filled(stretch.seconds, pump)
+  })
+}
+
 // Lengths near the filter's, a fault's, a rest's and a run's, so that generated histories reach
 // them.
 pub table Pause | seconds: Int {
@@ -31,6 +39,9 @@ pub table Pause | seconds: Int {
   long_rest     | 700
   whole_run     | 2400
 }
+
+// Few enough for a test to reduce every disagreement that they lead to.
+pub type Flips = List<(Signal, Pause)> where it.size <= 12
 
 // Each signal in turn flips, and a pause follows. The roof begins low, so that the pumps have work.
 pub fn flipping(flips: [(Signal, Pause)]) -> History {

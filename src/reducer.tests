@@ -1,6 +1,5 @@
-import ./helpers { Pause }
+import ./helpers { Flips }
 import ./history { Step }
-import ./inputs { Signal }
 import ./notation
 
 fn reduce_all(steps: Str) -> List<Text> {
@@ -28,8 +27,6 @@ test "a cause is found though it was days before the disagreement" {
 fn shows(steps: [Step], goal: Actions) -> Bool {
   shadow.compare(History.from_steps(steps)).any(phase => phase.actions == goal)
 }
-
-type Flips = List<(Signal, Pause)> where it.size <= 12
 
 test "a reduced history ends in its disagreement, and has no step or second to spare" (
   flips: Flips,

@@ -63,7 +63,7 @@ type Breach = no_power | empty_or_full | fault_ignored | short_rest | needless_b
 // Judges a pump's timeline by the spec's rules, from the outside. The controller's claims don't
 // cover its wiring, and this does.
 fn breaches(history: History, stretches: [Stretch]) -> Set<Breach> {
-  pumps = stretches.flat_map(stretch => List.filled(stretch.seconds, stretch.status.source()))
+  pumps = helpers.pump_by_second(stretches)
   var found = Set<Breach>(), faults = Set<Source>()
   var now = 0, ran = 0, rested = 0, dry = 0
   for span in Firmware.filter(history.spans) {

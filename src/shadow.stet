@@ -14,6 +14,12 @@ pub data Actions { older: Action, newer: Action }
 pub data Phase { start: Int, seconds: Seconds, actions: Actions }
 
 pub fn Phase.is_disagreement(self) -> Bool {
+  claim result == match (@actions.older.status, @actions.newer.status) {
+    (:running(older), :running(newer)) => older != newer
+    (:running(_), :off(_)) | (:off(_), :running(_)) => true
+    (:off(_), :off(_)) => false
+  }
+
   @actions.older.status.source() != @actions.newer.status.source()
 }
 

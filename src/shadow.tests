@@ -20,6 +20,16 @@ test "they disagree on when to start after a flicker" {
     == [Phase { start: 64, seconds: 177, actions }]
 }
 
+test "running from different sources is a disagreement" {
+  actions = Actions {
+    older: Action { previous: :borewell, status: :running(:borewell) },
+    newer: Action { previous: none, status: :running(:underground) },
+  }
+
+  found = disagreements("roof low; underground empty; wait 1m; underground not empty; wait 10m")
+  expect found.size == 2 and found[1] == Phase { start: 247, seconds: 413, actions }
+}
+
 type FewSeconds = Int where 1 <= it <= 3
 
 fn join(statuses: [Status]) -> List<Stretch> {
@@ -36,6 +46,7 @@ test "the phases give both pumps in each second, and begin only at a change" (
     expect phase.start == now
     expect phase.actions.older.status == older[now] and phase.actions.newer.status == newer[now]
     pumps = (older[now].source(), newer[now].source())
+    expect phase.is_disagreement() == (pumps.0 != pumps.1)
     if now > 0 {
       before = (older[now - 1].source(), newer[now - 1].source())
       expect before != pumps
