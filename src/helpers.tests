@@ -3,6 +3,8 @@ import ./inputs { Inputs, Signal, Switches }
 import ./notation
 import ./timeline { Source, Stretch }
 
+pub const flicker = "power off; wait 1s; power on"
+
 // Reads steps with semicolons between them.
 pub fn history_of(steps: Str) -> History { notation.parse(steps.replace(";", "\n")) }
 

@@ -1,9 +1,7 @@
-import ./helpers { Pause }
+import ./helpers { Pause, flicker }
 import ./inputs { Signal }
 import ./simulation
 import ./timeline { Source }
-
-const flicker = "power off; wait 1s; power on"
 
 fn timeline_of(steps: Str) -> Text { helpers.describe(play(helpers.history_of(steps))) }
 
