@@ -31,103 +31,112 @@ data Saved {
   rest_owed: Int = 0,  // before the next run. It's charged as the pump runs, and not when it stops.
 }
 
-pub type Controller {
+// All that the controller remembers. It's apart from Controller, whose claims don't hold partway
+// through a second.
+data Memory {
   saved: Saved = Saved {},
-  pub readonly source: Source? = none,  // none while the pump is off
+  source: Source? = none,  // none while the pump is off
   run_seconds: Int = 0,
   dry_seconds: Int = 0,
   mains_wait_left: Int = 0,
+}
+
+pub type Controller {
+  memory: Memory = Memory {},
   seconds: ProofOnly<List<Second>> = proof_only([]),  // every one so far, which no cut erases
 }
-  // The counters agree with what really happened, whatever cuts there have been.
-  claim @run_seconds == past.current_run(@seconds) and (@source is none) == (@run_seconds == 0)
-  claim @saved.rest_owed == max(past.required_rest(@seconds) - past.rest_taken(@seconds), 0)
-  claim @mains_wait_left == max(past.unsteady_seconds_left(@seconds), 0)
+  // The memory agrees with what really happened, whatever cuts there have been.
+  claim @memory.source == past.pump(@seconds)
+  claim @memory.run_seconds == past.current_run(@seconds)
+  claim @memory.dry_seconds == if @memory.source is none { 0 } else { past.dry_seconds(@seconds) }
+  claim @memory.saved.rest_owed == max(past.required_rest(@seconds) - past.rest_taken(@seconds), 0)
+  claim @memory.mains_wait_left == max(past.unsteady_seconds_left(@seconds), 0)
+
+  // A source has a fault from its 30th dry second until the next reset, and at no other time.
+  claim @memory.saved.faults.underground == past.has_fault(@seconds, :underground)
+  claim @memory.saved.faults.borewell == past.has_fault(@seconds, :borewell)
 
   // No run lasts more than 40 minutes.
   claim past.current_run(@seconds) <= 2400
 
+  // Nor does any grind on without water for more than 30 seconds, even if reset is held down.
+  claim past.dry_seconds(@seconds) <= if past.pump(@seconds) is none { 30 } else { 29 }
+
 pub fn Controller.new() -> Controller { Controller {} }
+
+// Returns none while the pump is off.
+pub fn Controller.source(self) -> Source? { @memory.source }
 
 // All but the saved memory is lost.
 pub fn Controller.cut_power(edit self) {
   claim @seconds == old @seconds + [:unpowered]
 
   // A cut stops the pump. It never clears a fault or shortens a rest, and a fill isn't forgotten.
-  claim @source is none and @saved == old @saved
+  claim @memory.source is none and @memory.saved == old @memory.saved
 
-  self = Controller {
-    saved: @saved,
-    mains_wait_left: mains_wait_seconds,
-    seconds: proof_only(@seconds + [:unpowered]),
-  }
-}
-
-spec fn Controller.can_use(self, source: Source, readings: Switches) -> Bool {
-  match source {
-    :underground => not readings.underground_empty and not @saved.faults.underground
-    :borewell => not readings.borewell_empty and not @saved.faults.borewell
-  }
+  @memory = Memory { saved: @memory.saved, mains_wait_left: mains_wait_seconds }
+  @seconds = proof_only(@seconds + [:unpowered])
 }
 
 // Returns what the pump does in this second.
 pub fn Controller.tick(edit self, panel: Panel) -> Status {
-  claim @seconds == old @seconds + [if result is :running(_) { :pumping } else { :stopped }]
-  claim @source == result.source()
+  claim @seconds == old @seconds + [:powered(panel, result.source())]
 
   // It never runs blind, into a full roof, or from a source that's empty or has a fault.
   claim if result is :running(source) {
-    panel.readings is some(readings) and not readings.roof_full and @can_use(source, readings)
+    panel.readings is some(readings) and not readings.roof_full and past.can_use(@seconds, source)
   }
 
   // The borewell is only used while the underground tank can't be.
-  claim if result is :running(:borewell) and panel.readings is some(readings) {
-    not @can_use(:underground, readings)
-  }
+  claim if result is :running(:borewell) { not past.can_use(@seconds, :underground) }
 
   // It never starts before its whole rest is over, or while the power is unsteady.
-  claim if result is :running(source) { old @source == source or past.may_start(old @seconds) }
-
-  // Only the reset button clears a fault.
-  claim if not panel.reset_pressed and old @saved.faults.underground { @saved.faults.underground }
-  claim if not panel.reset_pressed and old @saved.faults.borewell { @saved.faults.borewell }
-
-  // A source only gets a fault by being pumped with no flow.
-  claim if @saved.faults.underground and not old @saved.faults.underground {
-    old @source == :underground and not panel.has_flow
+  claim if result is :running(source) {
+    past.pump(old @seconds) == source or past.may_start(old @seconds)
   }
 
-  claim if @saved.faults.borewell and not old @saved.faults.borewell {
-    old @source == :borewell and not panel.has_flow
+  // Only the reset button clears a fault.
+  claim every source: Source {
+    if past.has_fault(old @seconds, source) and not panel.reset_pressed {
+      past.has_fault(@seconds, source)
+    }
+  }
+
+  // A source only gets a fault, or has one after a reset, by being pumped with no flow.
+  claim every source: Source {
+    if past.has_fault(@seconds, source)
+        and (panel.reset_pressed or not past.has_fault(old @seconds, source)) {
+      past.pump(old @seconds) == source and not panel.has_flow
+    }
   }
 
   // The house isn't left without water: a rested pump with a source starts if the roof is low.
   claim if panel.readings is some(readings)
       and readings.roof_low
       and not readings.roof_full
-      and (@can_use(:underground, readings) or @can_use(:borewell, readings))
+      and (past.can_use(@seconds, :underground) or past.can_use(@seconds, :borewell))
       and past.may_start(old @seconds) {
     result is :running(_)
   }
 
   // Nor does it give up early: a run goes on until the roof is full, unless a rule above stops it.
-  claim if old @source is some(source)
+  claim if past.pump(old @seconds) is some(source)
       and panel.readings is some(readings)
       and not readings.roof_full
-      and @can_use(source, readings)
-      and (source == :underground or not @can_use(:underground, readings))
-      and panel.has_flow
+      and past.can_use(@seconds, source)
+      and (source == :underground or not past.can_use(@seconds, :underground))
       and past.current_run(old @seconds) < 2400 {
     result == :running(source)
   }
 
-  @observe(panel)
-  status = @decide(panel.readings)
-  @count_second(status.source())
+  @memory.observe(panel)
+  status = @memory.decide(panel.readings)
+  @memory.count_second(status.source())
+  @seconds = proof_only(@seconds + [:powered(panel, status.source())])
   status
 }
 
-fn Controller.observe(edit self, panel: Panel) {
+fn Memory.observe(edit self, panel: Panel) {
   if panel.reset_pressed { @saved.faults = Faults {} }
   if @source is some(source) {
     @dry_seconds = if panel.has_flow { 0 } else { @dry_seconds + 1 }
@@ -142,7 +151,7 @@ fn Controller.observe(edit self, panel: Panel) {
   }
 }
 
-fn Controller.decide(self, filtered: Switches?) -> Status {
+fn Memory.decide(self, filtered: Switches?) -> Status {
   readings = filtered else return :off(:unsettled)
   best = choose_source(readings, @saved.faults)
   if @source is some(source) {
@@ -176,10 +185,7 @@ fn reads_empty(readings: Switches, source: Source) -> Bool {
   }
 }
 
-fn Controller.count_second(edit self, source: Source?) {
-  proved require source is none or @run_seconds < max_run_seconds
-
-  @seconds = proof_only(@seconds + [if source is none { :stopped } else { :pumping }])
+fn Memory.count_second(edit self, source: Source?) {
   if @mains_wait_left > 0 { @mains_wait_left -= 1 }
   @source = source
   if source is not none {

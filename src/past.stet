@@ -1,21 +1,29 @@
-// The rules about time, as someone would check them who had watched the pump second by second. Only
-// claims use this, and it shares no counter or constant with the controller.
+// The rules, as someone would check them who had watched the panel and the pump second by second.
+// Only claims use this, and it shares no counter or constant with the controller.
+import ./controller { Panel }
+import ./inputs { Switches }
+import ./timeline { Source }
 
-pub type Second = pumping | stopped | unpowered
+pub type Second = powered(Panel, pump: Source?) | unpowered
+
+// The source that was pumped in the latest second, or none if the pump was off.
+pub spec fn pump(seconds: [Second]) -> Source? {
+  if seconds.last() is some(:powered(_, source)) { source } else { none }
+}
 
 // How long the pump has been running, which is 0 if it's off.
 pub spec fn current_run(seconds: [Second]) -> Int {
   claim result >= 0
 
-  if seconds.last() == :pumping { current_run(seconds[..seconds.size - 1]) + 1 } else { 0 }
+  if pump(seconds) is none { 0 } else { current_run(seconds[..seconds.size - 1]) + 1 }
 }
 
 // Half as long as the latest run, and at least 3 minutes.
 pub spec fn required_rest(seconds: [Second]) -> Int {
   last = seconds.last() else return 0
   match last {
-    :pumping => max((current_run(seconds) + 1) / 2, 180)
-    :stopped | :unpowered => required_rest(seconds[..seconds.size - 1])
+    :powered(_, some(_)) => max((current_run(seconds) + 1) / 2, 180)
+    :powered(_, none) | :unpowered => required_rest(seconds[..seconds.size - 1])
   }
 }
 
@@ -23,8 +31,8 @@ pub spec fn required_rest(seconds: [Second]) -> Int {
 pub spec fn rest_taken(seconds: [Second]) -> Int {
   last = seconds.last() else return 0
   match last {
-    :pumping => 0
-    :stopped => rest_taken(seconds[..seconds.size - 1]) + 1
+    :powered(_, some(_)) => 0
+    :powered(_, none) => rest_taken(seconds[..seconds.size - 1]) + 1
     :unpowered => rest_taken(seconds[..seconds.size - 1])
   }
 }
@@ -37,4 +45,35 @@ pub spec fn unsteady_seconds_left(seconds: [Second]) -> Int {
 
 pub spec fn may_start(seconds: [Second]) -> Bool {
   rest_taken(seconds) >= required_rest(seconds) and unsteady_seconds_left(seconds) <= 0
+}
+
+// For how many seconds in a row the panel has said that the pump ran and no water moved.
+pub spec fn dry_seconds(seconds: [Second]) -> Int {
+  claim result >= 0
+
+  some(:powered(panel, _)) = seconds.last() else return 0
+  earlier = seconds[..seconds.size - 1]
+  if pump(earlier) is none or panel.has_flow { 0 } else { dry_seconds(earlier) + 1 }
+}
+
+// Whether the source has been pumped dry for 30 seconds, with no reset since.
+pub spec fn has_fault(seconds: [Second], source: Source) -> Bool {
+  last = seconds.last() else return false
+  earlier = seconds[..seconds.size - 1]
+  if pump(earlier) == source and dry_seconds(seconds) >= 30 { return true }
+  if last is :powered(panel, _) and panel.reset_pressed { return false }
+  has_fault(earlier, source)
+}
+
+// What the switches read in the latest second, or none without power or a settled filter.
+pub spec fn readings(seconds: [Second]) -> Switches? {
+  if seconds.last() is some(:powered(panel, _)) { panel.readings } else { none }
+}
+
+pub spec fn can_use(seconds: [Second], source: Source) -> Bool {
+  switches = readings(seconds) else return false
+  match source {
+    :underground => not switches.underground_empty and not has_fault(seconds, :underground)
+    :borewell => not switches.borewell_empty and not has_fault(seconds, :borewell)
+  }
 }

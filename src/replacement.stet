@@ -26,7 +26,7 @@ fn tick(edit controller: Controller, span: FilteredSpan) -> Status {
     return :off(:no_power)
   }
 
-  has_flow = match controller.source {
+  has_flow = match controller.source() {
     some(:underground) => not span.inputs.underground_line_dry
     some(:borewell) => not span.inputs.borewell_line_dry
     none => false

@@ -21,6 +21,8 @@ pub type Status = running(Source) | off(Reason)
 
 // Returns none if the pump is off.
 pub fn Status.source(self) -> Source? {
+  claim if result is some(source) { self == :running(source) } else { self is :off(_) }
+
   match self {
     :running(source) => source
     :off(_) => none
