@@ -50,11 +50,15 @@ pub type Controller {
   claim @memory.run_seconds == past.current_run(@seconds)
   claim @memory.dry_seconds == if @memory.source is none { 0 } else { past.dry_seconds(@seconds) }
   claim @memory.saved.rest_owed == max(past.required_rest(@seconds) - past.rest_taken(@seconds), 0)
+  claim @memory.saved.is_filling == past.is_filling(@seconds)
   claim @memory.mains_wait_left == max(past.unsteady_seconds_left(@seconds), 0)
 
   // A source has a fault from its 30th dry second until the next reset, and at no other time.
   claim @memory.saved.faults.underground == past.has_fault(@seconds, :underground)
   claim @memory.saved.faults.borewell == past.has_fault(@seconds, :borewell)
+
+  // The pump only runs during a fill, which the last second of a 40-minute run ends.
+  claim if 0 < past.current_run(@seconds) < 2400 { past.is_filling(@seconds) }
 
   // No run lasts more than 40 minutes.
   claim past.current_run(@seconds) <= 2400
@@ -119,7 +123,18 @@ pub fn Controller.tick(edit self, panel: Panel) -> Status {
     result is :running(_)
   }
 
-  // Nor does it give up early: a run goes on until the roof is full, unless a rule above stops it.
+  // It also goes on with a fill that a cut or a change of source broke off, low roof or not.
+  spec is_wanted = past.needs_water(past.is_filling(old @seconds), panel.readings)
+  claim if is_wanted
+      and (past.can_use(@seconds, :underground) or past.can_use(@seconds, :borewell))
+      and past.may_start(old @seconds) {
+    result is :running(_)
+  }
+
+  // With no fill in progress, the pump stays off.
+  claim if not is_wanted { result is :off(_) }
+
+  // It doesn't give up early: a run goes on until the roof is full, unless a rule above stops it.
   claim if past.pump(old @seconds) is some(source)
       and panel.readings is some(readings)
       and not readings.roof_full

@@ -77,3 +77,15 @@ pub spec fn can_use(seconds: [Second], source: Source) -> Bool {
     :borewell => not switches.borewell_empty and not has_fault(seconds, :borewell)
   }
 }
+
+// A fill begins when the roof reads low, and ends when it reads full or a run reaches 40 minutes.
+// Nothing else ends it: not a cut, a fault or a change of source.
+pub spec fn is_filling(seconds: [Second]) -> Bool {
+  if seconds.size == 0 or current_run(seconds) >= 2400 { return false }
+  needs_water(is_filling(seconds[..seconds.size - 1]), readings(seconds))
+}
+
+pub spec fn needs_water(was_filling: Bool, filtered: Switches?) -> Bool {
+  switches = filtered else return was_filling
+  not switches.roof_full and (was_filling or switches.roof_low)
+}

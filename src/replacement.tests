@@ -46,6 +46,21 @@ test "a run that's cut off gets its whole rest, and then the fill goes on" {
     .ends_with("underground 20m, no_power 1s, unsettled 3s, resting 9m57s, underground 1m")
 }
 
+test "a fill goes on after a change of source, though the roof no longer reads low" {
+  begun = "roof low; wait 1m; roof not low"
+  expect timeline_of("{begun}; underground empty; wait 4m; underground not empty; wait 4m")
+    .ends_with("resting 2m59s, borewell 1m, changeover 1s, resting 2m59s, underground 53s")
+  expect timeline_of(
+    "underground empty; {begun}; borewell empty; wait 1h; underground not empty; wait 1m"
+  ) == "unsettled 3s, borewell 1m4s, source_empty 1s, no_source 59m59s, underground 53s"
+}
+
+test "a finished fill doesn't begin again as the roof drains, or after a cut" {
+  filled = "roof low; wait 1m; roof not low; roof full; wait 1m; roof not full"
+  expect timeline_of("{filled}; wait 1h7s; {flicker}; wait 1h3s")
+    .ends_with("roof_full 1m, idle 1h, no_power 1s, unsettled 3s, idle 1h")
+}
+
 test "a rest is put on hold during a cut" {
   expect timeline_of("roof low; wait 45m3s; power off; wait 2h; power on; wait 16m")
     .ends_with("resting 4m59s, no_power 2h, unsettled 3s, resting 14m57s, underground 1m")
