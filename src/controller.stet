@@ -57,6 +57,9 @@ pub type Controller {
   claim @memory.saved.faults.underground == past.has_fault(@seconds, :underground)
   claim @memory.saved.faults.borewell == past.has_fault(@seconds, :borewell)
 
+  // The source that's being pumped has no fault.
+  claim if past.pump(@seconds) is some(source) { not past.has_fault(@seconds, source) }
+
   // The pump only runs during a fill, which the last second of a 40-minute run ends.
   claim if 0 < past.current_run(@seconds) < 2400 { past.is_filling(@seconds) }
 
@@ -143,6 +146,9 @@ pub fn Controller.tick(edit self, panel: Panel) -> Status {
       and past.current_run(old @seconds) < 2400 {
     result == :running(source)
   }
+
+  // The reason that it gives for being off is true.
+  claim if result is :off(reason) { past.bears_out(@seconds, reason) }
 
   @memory.observe(panel)
   status = @memory.decide(panel.readings)

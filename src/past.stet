@@ -2,7 +2,7 @@
 // Only claims use this, and it shares no counter or constant with the controller.
 import ./controller { Panel }
 import ./inputs { Switches }
-import ./timeline { Source }
+import ./timeline { Reason, Source }
 
 pub type Second = powered(Panel, pump: Source?) | unpowered
 
@@ -88,4 +88,25 @@ pub spec fn is_filling(seconds: [Second]) -> Bool {
 pub spec fn needs_water(was_filling: Bool, filtered: Switches?) -> Bool {
   switches = filtered else return was_filling
   not switches.roof_full and (was_filling or switches.roof_low)
+}
+
+// Whether that's a true reason for the pump to be off in the latest second. Several may be.
+pub spec fn bears_out(seconds: [Second], reason: Reason) -> Bool {
+  last = seconds.last() else return false
+  if last == :unpowered { return reason == :no_power }
+  switches = readings(seconds) else return reason == :unsettled
+  earlier = seconds[..seconds.size - 1]
+  match reason {
+    :no_power | :unsettled => false
+    :roof_full => switches.roof_full
+    :idle => not is_filling(seconds)
+    :no_source => not can_use(seconds, :underground) and not can_use(seconds, :borewell)
+    :resting => rest_taken(earlier) < required_rest(earlier)
+    :mains_wait => unsteady_seconds_left(earlier) > 0
+    :source_empty => (pump(earlier) == :underground and switches.underground_empty)
+      or (pump(earlier) == :borewell and switches.borewell_empty)
+    :no_flow => dry_seconds(seconds) == 30
+    :run_limit => current_run(earlier) == 2400
+    :changeover => pump(earlier) == :borewell and can_use(seconds, :underground)
+  }
 }
