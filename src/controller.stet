@@ -43,7 +43,7 @@ data Memory {
 
 pub type Controller {
   memory: Memory = Memory {},
-  seconds: ProofOnly<List<Second>> = proof_only([]),  // every one so far, which no cut erases
+  pub readonly seconds: ProofOnly<List<Second>> = proof_only([]),  // all so far, through every cut
 }
   // The memory agrees with what really happened, whatever cuts there have been.
   claim @memory.source == past.pump(@seconds)
@@ -56,6 +56,9 @@ pub type Controller {
   // A source has a fault from its 30th dry second until the next reset, and at no other time.
   claim @memory.saved.faults.underground == past.has_fault(@seconds, :underground)
   claim @memory.saved.faults.borewell == past.has_fault(@seconds, :borewell)
+
+  // In every second so far, the pump has done just what the rules called for.
+  claim past.keeps_rules(@seconds)
 
   // The source that's being pumped has no fault.
   claim if past.pump(@seconds) is some(source) { not past.has_fault(@seconds, source) }
@@ -72,7 +75,11 @@ pub type Controller {
 pub fn Controller.new() -> Controller { Controller {} }
 
 // Returns none while the pump is off.
-pub fn Controller.source(self) -> Source? { @memory.source }
+pub fn Controller.source(self) -> Source? {
+  claim result == past.pump(@seconds)
+
+  @memory.source
+}
 
 // All but the saved memory is lost.
 pub fn Controller.cut_power(edit self) {

@@ -110,3 +110,19 @@ pub spec fn bears_out(seconds: [Second], reason: Reason) -> Bool {
     :changeover => pump(earlier) == :borewell and can_use(seconds, :underground)
   }
 }
+
+// Whether every second so far has kept the pump's rules in NOTES.md. Those about cuts are in
+// has_fault and rest_taken, which a cut leaves as they were.
+pub spec fn keeps_rules(seconds: [Second]) -> Bool {
+  if seconds.size == 0 { return true }
+  earlier = seconds[..seconds.size - 1]
+  is_wanted = needs_water(is_filling(earlier), readings(seconds))
+  may_go_on = pump(earlier) == best_source(seconds) and current_run(earlier) < 2400
+  due = if is_wanted and (may_go_on or may_start(earlier)) { best_source(seconds) } else { none }
+  pump(seconds) == due and keeps_rules(earlier)
+}
+
+spec fn best_source(seconds: [Second]) -> Source? {
+  if can_use(seconds, :underground) { return :underground }
+  if can_use(seconds, :borewell) { :borewell } else { none }
+}

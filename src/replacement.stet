@@ -2,25 +2,48 @@
 import ./controller { Controller, Panel }
 import ./firmware { FilteredSpan, Firmware }
 import ./history { History }
-import ./timeline { Status, Stretch }
+import ./past { Second }
+import ./timeline { Source, Status, Stretch, repeated, status_by_second }
 
-pub fn play(history: History) -> List<Stretch> {
+pub fn play(history: History) -> List<Stretch> { play_filtered(Firmware.filter(history.spans)) }
+
+fn play_filtered(spans: [FilteredSpan]) -> List<Stretch> {
+  // The timeline covers every second, and keeps the rules in each.
+  claim past.keeps_rules(watched(span_by_second(spans), status_by_second(result)))
+  claim shows_cuts(span_by_second(spans), status_by_second(result))
+
   var controller = Controller(), stretches = List<Stretch>()
-  for span in Firmware.filter(history.spans) {
-    for _ in 0..span.seconds {
-      status = tick(edit controller, span)
-      if stretches.last()?.status == status {
-        stretches[stretches.size - 1].seconds += 1
-      } else {
-        stretches.push(Stretch { status, seconds: 1 })
-      }
+  for at, span in spans {
+    invariant has_played(controller, span_by_second(spans[..at]), stretches)
+
+    for second in 0..span.seconds {
+      invariant has_played(
+        controller,
+        span_by_second(spans[..at]) + repeated(span, second),
+        stretches,
+      )
+
+      add_second(edit stretches, tick(edit controller, span))
     }
   }
 
   stretches
 }
 
+fn add_second(edit stretches: List<Stretch>, status: Status) {
+  claim status_by_second(stretches) == status_by_second(old stretches) + [status]
+
+  if stretches.last()?.status == status {
+    stretches[stretches.size - 1].seconds += 1
+  } else {
+    stretches.push(Stretch { status, seconds: 1 })
+  }
+}
+
 fn tick(edit controller: Controller, span: FilteredSpan) -> Status {
+  claim controller.seconds
+    == old controller.seconds + [seen(span, past.pump(old controller.seconds), result)]
+
   if span.inputs.power_cut {
     controller.cut_power()
     return :off(:no_power)
@@ -37,4 +60,36 @@ fn tick(edit controller: Controller, span: FilteredSpan) -> Status {
     has_flow,
     reset_pressed: span.inputs.reset_pressed,
   })
+}
+
+spec fn has_played(controller: Controller, spans: [FilteredSpan], stretches: [Stretch]) -> Bool {
+  statuses = status_by_second(stretches)
+  shows_cuts(spans, statuses) and controller.seconds == watched(spans, statuses)
+}
+
+// There's a status for each second, which is "no power" during a cut and at no other time.
+spec fn shows_cuts(spans: [FilteredSpan], statuses: [Status]) -> Bool {
+  statuses.size == spans.size
+    and every now, span in spans { span.inputs.power_cut == (statuses[now] == :off(:no_power)) }
+}
+
+// The record that someone would keep who watched the house and the pump, and not the controller.
+spec fn watched(spans: [FilteredSpan], statuses: [Status]) -> [Second] {
+  span = spans.last() else return []
+  status = statuses.last() else return []
+  earlier = watched(spans[..spans.size - 1], statuses[..statuses.size - 1])
+  earlier + [seen(span, past.pump(earlier), status)]
+}
+
+spec fn seen(span: FilteredSpan, previous: Source?, status: Status) -> Second {
+  inputs = span.inputs
+  if inputs.power_cut { return :unpowered }
+  has_flow = (previous == :underground and not inputs.underground_line_dry)
+    or (previous == :borewell and not inputs.borewell_line_dry)
+  panel = Panel { readings: span.readings, has_flow, reset_pressed: inputs.reset_pressed }
+  :powered(panel, status.source())
+}
+
+spec fn span_by_second(spans: [FilteredSpan]) -> [FilteredSpan] {
+  spans.flat_map(span => repeated(span, span.seconds))
 }

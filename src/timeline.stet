@@ -31,3 +31,13 @@ pub fn Status.source(self) -> Source? {
 
 // A timeline is a list of these, one after another, and neighbors differ in their status.
 pub data Stretch { status: Status, seconds: Seconds }
+
+pub spec fn status_by_second(stretches: [Stretch]) -> [Status] {
+  stretches.flat_map(stretch => repeated(stretch.status, stretch.seconds))
+}
+
+pub spec fn repeated<T: Exact>(item: T, count: Int) -> [T] {
+  claim result.size == max(count, 0) and result.all(each => each == item)
+
+  if count <= 0 { [] } else { repeated(item, count - 1) + [item] }
+}
