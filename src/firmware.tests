@@ -1,5 +1,6 @@
 // These tests call the real C code.
-import ./helpers
+import ./days { level_switches }
+import ./helpers { flicker }
 
 // What the roof's low switch reads in each second: 1, 0, or ? while there are no readings.
 fn roof_low_readings(steps: Str) -> Text {
@@ -37,13 +38,27 @@ test "the filter starts again after a power cut" {
 }
 
 test "there are no readings until every switch has settled" {
-  noise = "roof full; wait 1s; roof not full; wait 1s; ".repeat(3)
+  switch = each(level_switches)
+  noise = "{switch.when_set}; wait 1s; {switch.when_cleared}; wait 1s; ".repeat(3)
   expect roof_low_readings("{noise}wait 5s") == "?????????00"
 }
 
 test "each switch that holds still is read as it is" (before: Switches, contacts: Switches) {
   spans = [before, contacts].map(held => Span { inputs: Inputs { contacts: held }, seconds: 8 })
   expect Firmware.filter(spans).last()?.readings == contacts
+}
+
+test "each switch takes 8 seconds to be believed, either way" {
+  switch = each(level_switches)
+  history =
+    helpers.history_of("wait 4s; {switch.when_set}; wait 9s; {switch.when_cleared}; wait 9s")
+  (open, closed) = (Switches {}, history.spans[1].inputs.contacts)
+  readings =
+    Firmware.filter(history.spans).flat_map(span => List.filled(span.seconds, span.readings))
+  expect readings.size == 22
+  for now in 3..22 {
+    expect readings[now] == if 11 <= now < 20 { closed } else { open }
+  }
 }
 
 fn play(steps: Str) -> Text {
@@ -69,6 +84,19 @@ test "the old controller stays on the borewell until that's empty" {
   ) == "unsettled 3s, borewell 6m4s, source_empty 1s, resting 9m59s, underground 53s"
 }
 
+test "the old controller goes back to the borewell after a rest, until the fill is over" {
+  tanker = "roof low; underground empty; wait 1m3s; underground not empty"
+  expect play("{tanker}; wait 50m")
+    == "unsettled 3s, borewell 40m, run_limit 1s, resting 9m59s, borewell 1m"
+  expect play("{tanker}; roof full; wait 1h; roof not full; wait 1m7s")
+    == "unsettled 3s, borewell 1m7s, roof_full 1h, underground 1m"
+}
+
+test "the old controller changes to the borewell when the underground tank is empty" {
+  expect play("roof low; wait 1m; underground empty; wait 11m")
+    == "unsettled 3s, underground 1m4s, source_empty 1s, resting 9m59s, borewell 53s"
+}
+
 test "the old controller remembers a fault through a cut, until it's reset" {
   fault = "roof low; borewell empty; underground line dry; wait 1m; underground line primed"
   expect play("{fault}; power off; wait 1s; power on; wait 1h3s; reset pressed; wait 1s").ends_with(
@@ -84,4 +112,9 @@ test "the old controller remembers whole minutes of run time through a cut" {
 test "the old controller forgets a rest in a cut" {
   expect play("roof low; wait 41m; power off; wait 1s; power on; wait 4s")
     .ends_with("resting 56s, no_power 1s, unsettled 3s, underground 1s")
+}
+
+test "the old controller forgets a fill in a cut" {
+  expect play("roof low; wait 1m3s; roof not low; wait 1m; {flicker}; wait 1h3s")
+    .ends_with("underground 2m, no_power 1s, unsettled 3s, idle 1h")
 }

@@ -132,6 +132,13 @@ fn old_breaches(history: History) -> Set<Breach> {
   breaches(history, board.play(history.spans))
 }
 
+test "the old controller only breaks the rules on rests and the borewell" (
+  flips: List<(Signal, Pause)>,
+) {
+  found = old_breaches(helpers.flipping(flips))
+  expect found.all(breach => breach is :short_rest | :needless_borewell)
+}
+
 test "it keeps the rules through a simulated fortnight, in which the old one's rests are short" {
   history = simulation.record(5, 14)
   expect breaches(history, play(history)) == Set()
