@@ -31,6 +31,33 @@ test "a source reads empty before its line runs dry" {
   expect house.inputs.borewell_line_dry
 }
 
+test "the underground tank reads empty and then runs dry, until a delivery comes" {
+  var house = house_with([:stuck(:roof_full)])
+  empty = Inputs { contacts: Switches { underground_empty: true } }
+  house.spend(38, :underground)
+  expect house.inputs == empty
+  house.spend(7, :underground)
+  expect house.inputs == Inputs { ..empty, underground_line_dry: true }
+
+  house.episodes.push(Episode { event: :delivery(3000), start: 3600, end: 3720 })
+  house.spend(20, none)
+  expect house.underground.water == 360_000 and house.inputs == Inputs {}
+}
+
+test "a cut and a reset reach the controller" {
+  expect house_with([:power_cut]).inputs == Inputs { power_cut: true }
+  expect house_with([:reset]).inputs == Inputs { reset_pressed: true }
+}
+
+test "a cut runs on through midnight" {
+  cut = Episode { event: :power_cut, start: days.day_seconds - 60, end: days.day_seconds + 60 }
+  var house = House { rng: random.new(1), now: cut.start - 1, episodes: [cut] }
+  house.spend(2, none)
+  expect house.inputs.power_cut
+  house.advance(none)
+  expect not house.inputs.power_cut
+}
+
 test "an airlocked line lifts nothing, while a tap drains the roof" {
   var house = house_with([:airlock(:underground), :tap(150)])
   house.spend(40, :underground)
