@@ -33,6 +33,20 @@ test "a replay prints both timelines and a reduced history" with scenarios {
   })
 }
 
+test "simulate prints the day that README.md shows" with scenarios {
+  chart = """
+      no power  ..................xxxxx....xxxxxxxxxxxxxxx.......................xxx....
+      old pump  ....................UU.UBB..............................BBB.............
+      new pump  ....................UUUUBB..............................BBB.............
+      disagree  ....................!!!!!...............................................
+    """
+  with_tool(() => {
+    outcome = run_command("simulate --days 1 --seed 5")
+    expect outcome.exit_code == 0 and outcome.stdout.contains(chart)
+    expect outcome.stdout.contains("#3 on day 1 at 07:10:48, for 4m2s")
+  })
+}
+
 test "an empty history has no disagreement" with scenarios {
   with_tool(() => {
     expect run_command("replay", input: "")
