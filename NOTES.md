@@ -32,6 +32,7 @@
 - A run that reaches 40 minutes ends the fill, unless the roof still reads low.
 - Changing source stops the pump, so it takes a rest. So does a run that a cut ends.
 - The reset button does nothing while the power is off.
+- Holding reset down doesn't keep a dry pump running. It stops after 30 seconds, and takes its rest.
 - A cut restarts the count of dry seconds toward a fault.
 - A history has to end with a wait, unless it's empty.
 - Only a whole day gets a chart. A column is 20 minutes, and shows the last source used in it.

@@ -64,21 +64,37 @@ minutes. Pumping for 30 seconds with no flow gives that source a fault, until re
 | When power returns | Starts at once if the roof reads low | Waits for 2 minutes of unbroken power |
 
 ## What's proved
-For the replacement, whatever it reads and whenever the power fails:
+These hold in every second of the replacement's timeline, whatever it reads and whenever the power
+fails. They're judged by a record of its inputs and its pump (src/past.stet), and not by its memory.
 - The pump never runs while its source reads empty or has a fault, while the roof reads full, or
-  without readings.
-- A power cut never clears a fault. Only the reset button does.
-- The pump never starts until it has had its whole rest, with power on, however many cuts there were.
-- The borewell only runs while the underground tank reads empty or has a fault. A source only gets a
-  fault by being pumped with no flow.
+  without power or readings.
+- A source gets a fault when it's been pumped for 30 seconds in a row with no flow, and at no other
+  time. A power cut never clears a fault. The reset button clears both, if the power is on.
+- The pump never starts until it has had its whole rest, with power on, however many cuts there
+  were, or within 2 minutes of a cut.
+- The borewell only runs while the underground tank reads empty or has a fault.
 - No run lasts more than 40 minutes.
-- A rested pump with steady power and a usable source starts if the roof reads low and not full.
-  While it has power and flow, it runs on until one of the rules above stops it.
+- The pump only runs during a fill. That begins when the roof reads low, and only ends when it reads
+  full or a run reaches 40 minutes, so it outlasts a cut or a change of source.
+- During a fill, a rested pump with steady power and a usable source starts, and runs on until one
+  of the rules above stops it.
+
+Two more things are proved:
+- Each reason that the new controller gives for being off is true.
+- Lining up the two timelines keeps what each pump does in every second. A second counts as a
+  disagreement exactly when only one pump runs, or the two run from different sources.
+
+The proofs begin with what the C code hands over, and end before the report is written. They don't
+rule out a panic. That the C code answers for as many seconds as it was given is checked on every
+comparison.
 
 ## What's only tested
-- All of the C code, and the wiring that brings the replacement its readings and power cuts.
-- That 30 dry seconds raise a fault, that reset clears it, and that a fill resumes after a cut.
-- The simulated house, finding the disagreements, and the report.
+- All of the C code: the old controller, the filter, and the wiring in src/firmware.c, through which
+  the replacement's readings, cuts, dry lines and resets all pass.
+- Which reason the replacement gives when several are true, and that the report shows that one.
+- That the report marks and lists every disagreement once, with its time and length. The test finds
+  them for itself, by comparing the two pumps second by second.
 - That in a reduced history's last second both controllers act as they did in the disagreement, and
   give the same reasons, and that no one step or second can be taken out. A shorter history may
   still exist, and the same reasons can have more than one cause.
+- The simulated house, reading and writing histories, the chart, the options and the exit codes.
