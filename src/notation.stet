@@ -66,7 +66,17 @@ fn parse_step(words: Str) -> Step {
 }
 
 fn parse_seconds(text: Str) -> Seconds? {
-  duration = try time.parse_duration(text)
+  duration = time.parse_duration(text) else return parse_long_seconds(text)
   if duration.round_down(1s) != duration { return none }
   Seconds.of(duration.seconds())
+}
+
+// A Duration stops at about 36,000 years, but waits that are joined can pass that. So this reads
+// any length, in just the form that format_seconds writes.
+fn parse_long_seconds(text: Str) -> Seconds? {
+  (digits, some(rest)) = text.cut('h') else return none
+  hours = try digits.to_int()
+  extra = if rest.is_empty() { 0s } else { try time.parse_duration(rest) }
+  seconds = try Seconds.of(try (try hours.checked_mul(3600)).checked_add(extra.seconds()))
+  if format_seconds(seconds) == text { seconds } else { none }
 }

@@ -14,6 +14,19 @@ test "a wait is a positive, whole number of seconds" {
   expect parse("wait {length}") fails BadLine { number: 1, problem: :bad_wait }
 }
 
+test "a wait that's too long for a Duration still reads back" {
+  seconds = each(1_870_269_547 + 268 * 4_294_967_295, 3_600_000_000_000, Int.max_value())
+  written = History.from_steps([:set(:power_cut, true), :wait(seconds)])
+  expect parse(lines(written).join("\n")) == written
+}
+
+test "a long wait has to be well formed, and short enough to count" {
+  length = each("1000000000h-5s", "1000000000h1.5s", "-1000000000h", "2562047788015215h31m")
+  expect parse("wait {length}") fails BadLine { number: 1, problem: :bad_wait }
+}
+
+expect parse("wait 2562047788015215h\nwait 1h") fails BadLine { number: 2, problem: :too_long }
+
 test "a history reads back as it was written" (changes: List<(Signal, Bool, u32)>) {
   var steps = List<Step>()
   for (signal, value, pause) in changes {
