@@ -1,4 +1,4 @@
-import ./firmware { Board }
+import ./firmware { Board, Firmware }
 import ./helpers { Flips, flicker }
 import ./replacement
 import ./simulation
@@ -152,4 +152,18 @@ test "each time that the pumps differ is marked and listed, and no other" (flips
 test "each difference in three simulated days is marked and listed" {
   set_time_limit(5m)
   expect_every_difference(simulation.record(5, 3))
+}
+
+// How many seconds are played, over and over, to write this report. It's a steadier measure of
+// work than the clock.
+fn seconds_played(steps: Str) -> Int {
+  first = Firmware.filter.calls.size
+  _ = report_of(steps)
+  Firmware.filter.calls[first..].sum(call => call.args.spans.sum(span => span.seconds))
+}
+
+test "with a fault that nobody resets, twice the days take about twice the work" {
+  set_time_limit(5m)
+  fault = "roof low; underground line dry; wait 1m; underground line primed"
+  expect seconds_played("{fault}; wait 2d") < 3 * seconds_played("{fault}; wait 1d")
 }
