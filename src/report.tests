@@ -1,3 +1,4 @@
+import random
 import ./firmware { Board, Firmware }
 import ./helpers { Flips, flicker }
 import ./replacement
@@ -166,4 +167,34 @@ test "with a fault that nobody resets, twice the days take about twice the work"
   set_time_limit(5m)
   fault = "roof low; underground line dry; wait 1m; underground line primed"
   expect seconds_played("{fault}; wait 2d") < 3 * seconds_played("{fault}; wait 1d")
+}
+
+// Things that happen once, and that a controller may then remember for good.
+table Cause         | steps: Str {
+  nothing           | "roof low"
+  underground_fault | "roof low; underground line dry; wait 1m; underground line primed"
+  tanker            | "roof low; underground empty; wait 1m; underground not empty"
+  pumps_out_of_step | "roof low; wait 1m; power off; wait 1s; power on"
+}
+
+// What happens day after day. In all but the last, the roof's low switch is stuck.
+type Routine = quiet | nightly_reset | cuts | fills
+
+fn Routine.steps(self, count: Int) -> Text {
+  var rng = random.new(1)
+  days = List.filled_by(count, _ => match self {
+    :quiet => "wait 1d"
+    :nightly_reset => "wait 1d; reset pressed; wait 1s; reset released"
+    :cuts => "wait {rng.between(10, 1430)}m; {flicker}; wait {rng.between(10, 1430)}m; {flicker}"
+    :fills => "roof not full; wait 10m; {flicker}; wait 20m; roof full; wait 8h; ".repeat(3)
+  })
+
+  "{days.join("; ")}; wait 1s"
+}
+
+test "whatever the controllers remember, twice the days take about twice the work" {
+  set_time_limit(10m)
+  (cause, routine) = (each(Cause.all), each(Routine.all))
+  expect seconds_played("{cause.steps}; {routine.steps(4)}")
+    < 3 * seconds_played("{cause.steps}; {routine.steps(2)}")
 }
