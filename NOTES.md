@@ -25,6 +25,9 @@
 - A disagreement begins whenever a pump starts or stops and the two then differ, in whether they run
   or in their source. It ends at the next start or stop. Being off for different reasons isn't one.
 - Disagreements that reduce to the same history are listed together, above one copy of it.
+- A cause that lasts, such as a fault or a stuck switch, is only traced once. A disagreement shares
+  the history of the last one like it, if its cause is older than that one, and over 6 hours old.
+  Alike means the same inputs, and the same pumps and reasons, then and at the start or stop before.
 - A history begins with new controllers and steady power. The filter has its first readings in the
   fourth second, and does again after each cut.
 - A reduced history is of switch contacts and not of water, so a tank may empty in seconds there.

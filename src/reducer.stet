@@ -1,11 +1,43 @@
 // Cuts a history down to what a disagreement needs, by replaying smaller ones on new controllers.
 import ./history { History, Seconds, Span }
+import ./inputs { Inputs }
 import ./shadow { Actions, Phase }
 
-// Returns a history in whose last second both controllers act as they did when the disagreement
-// began, and for the same reasons. Without any one step, or any one second, they never would.
-pub fn reduce(history: History, disagreement: Phase) -> History {
-  var search = Search { goal: disagreement.actions, best: lead_up(history, disagreement) }
+// A cause this recent is cheap to trace, so it's always looked for.
+const recent_seconds = 6 * 3600
+
+// Two disagreements are alike if these are equal. `before` is the start or stop that came last.
+data Occasion { before: Actions?, actions: Actions, inputs: Inputs }
+
+data Traced { start: Int, reduced: History }
+
+// Returns a history for each disagreement among these phases, in order. In its last second both
+// controllers act as they did when the disagreement began, and for the same reasons. Without any
+// one step, or any one second, they never would.
+pub fn reduce(history: History, phases: [Phase]) -> List<History> {
+  var histories = List<History>(), latest = Map<Occasion, Traced>()
+  for at, phase in phases {
+    if not phase.is_disagreement() { continue }
+    inputs = history.between(phase.start, phase.start + 1).spans[0].inputs
+    occasion = Occasion { before: phases.get(at - 1)?.actions, actions: phase.actions, inputs }
+    reduced = trace_back(history, phase, latest.get(occasion))
+    histories.push(copy reduced)
+    latest[occasion] = Traced { start: phase.start, reduced }
+  }
+
+  histories
+}
+
+// A cause that lasts, such as a fault that nobody resets, brings the same disagreement round again
+// and again. So one whose cause is older than the last one like it shares that one's history.
+fn trace_back(history: History, disagreement: Phase, last_alike: Traced?) -> History {
+  since = min(last_alike?.start else 0, disagreement.start - recent_seconds)
+  part = lead_up(history, disagreement, since) else {
+    return last_alike?.reduced
+      else panic("a disagreement didn't happen again when its history was replayed")
+  }
+
+  var search = Search { goal: disagreement.actions, best: part }
 
   // A long history that's cut carelessly often has a like disagreement with some other cause. So
   // the disagreement has to stay in the last second until too little is left for that.
@@ -16,7 +48,8 @@ pub fn reduce(history: History, disagreement: Phase) -> History {
 }
 
 // Looks back only as far as it must, so that a late disagreement costs no more than an early one.
-fn lead_up(history: History, disagreement: Phase) -> History {
+// Returns none if going back to `since` isn't enough.
+fn lead_up(history: History, disagreement: Phase, since: Int) -> History? {
   end = disagreement.start + 1
   var seconds = 1
   loop {
@@ -27,10 +60,7 @@ fn lead_up(history: History, disagreement: Phase) -> History {
     // With a switch that's stuck for weeks, the pumps cycle and the same disagreement keeps coming
     // round. Those inputs alone explain it, so there's no need to go back to where they began.
     if part.spans.size == 1 and times.size > 1 { return part.between(0, times[0] + 1) }
-    if seconds == end {
-      panic("a disagreement didn't happen again when its history was replayed")
-    }
-
+    if end - seconds <= max(since, 0) { return none }
     seconds = min(seconds * 2, end)
   }
 }

@@ -4,8 +4,7 @@ import ./notation
 
 fn reduce_all(steps: Str) -> List<Text> {
   whole = helpers.history_of(steps)
-  disagreements = shadow.compare(whole).filter(phase => phase.is_disagreement())
-  disagreements.map(phase => notation.lines(reduce(whole, phase)).join("; "))
+  reduce(whole, shadow.compare(whole)).map(reduced => notation.lines(reduced).join("; "))
 }
 
 test "a forgotten rest comes down to a second of pumping and a flicker" {
@@ -28,13 +27,13 @@ fn shows(steps: [Step], goal: Actions) -> Bool {
   shadow.compare(History.from_steps(steps)).any(phase => phase.actions == goal)
 }
 
-test "a reduced history ends in its disagreement, and has no step or second to spare" (
-  flips: Flips,
-) {
-  set_time_limit(5m)
-  whole = helpers.flipping(flips)
-  for phase in shadow.compare(whole).filter(each => each.is_disagreement()) {
-    reduced = reduce(whole, phase)
+fn expect_reduced(whole: History) {
+  phases = shadow.compare(whole)
+  found = phases.filter(phase => phase.is_disagreement())
+  histories = reduce(whole, phases)
+  expect histories.size == found.size
+  for index, phase in found {
+    reduced = histories[index]
     ending = shadow.compare(reduced).last()
     expect ending?.actions == phase.actions and ending?.seconds == 1
     expect reduced.seconds() <= phase.start + 1
@@ -51,13 +50,45 @@ test "a reduced history ends in its disagreement, and has no step or second to s
   }
 }
 
+test "a reduced history ends in its disagreement, and has no step or second to spare" (
+  flips: Flips,
+) {
+  set_time_limit(5m)
+  expect_reduced(helpers.flipping(flips))
+}
+
+const fault = "roof low; underground line dry; wait 1m; underground line primed"
+
+test "so does a history that's shared with an earlier disagreement" {
+  set_time_limit(5m)
+  expect_reduced(helpers.history_of("{fault}; wait 12h; {helpers.flicker}; wait 12h"))
+}
+
+test "an old cause isn't confused with another that looked the same" {
+  // Each fill ends with the old pump starting on the borewell, while the new one still rests.
+  rest = "roof full; wait 12h; roof not full"
+  cut = "wait 1m; {helpers.flicker}; wait 1m; {rest}"
+  tank_empty = "underground empty; {cut}; underground not empty"
+  long_run = "wait 51m; {rest}"
+  reduced = reduce_all("{fault}; {rest}; {tank_empty}; {cut}; {long_run}; {cut}; wait 1s")
+
+  flicker = "power off; wait 1s; power on; wait 4s"
+  after_fault = "roof low; underground line dry; wait 34s; {flicker}"
+  expect reduced == [
+    "roof low; underground empty; wait 4s; {flicker}",
+    after_fault,
+    "roof low; underground line dry; wait 1h34s",
+    after_fault,
+  ]
+}
+
 test "a disagreement that keeps coming round is traced back one cycle, and not for weeks" {
   whole = helpers.history_of("roof low; wait 30d")
   latest =
     shadow.compare(whole).last_where(phase => phase.is_disagreement()) else panic("they agree")
 
   // Cycles of 50 and 60 minutes line up every 5 hours.
-  expect lead_up(whole, latest).seconds() <= 5 * 3600
+  expect lead_up(whole, latest, 0) is some(part) and part.seconds() <= 5 * 3600
 }
 
 test "a run and its rest shrink together by doubling cuts" {

@@ -8,8 +8,7 @@ import ./shadow { Action, Actions, Phase }
 
 pub fn write(history: History) -> Text {
   phases = shadow.compare(history)
-  found = phases.filter(phase => phase.is_disagreement())
-  timelines(history, phases) + disagreements(history, found)
+  timelines(history, phases) + disagreements(history, phases)
 }
 
 fn day_number(second: Int) -> Int { second / day_seconds + 1 }
@@ -65,12 +64,13 @@ fn changes(phases: [Phase], edit disagreement_count: Int) -> Text {
 }
 
 // Disagreements that reduce to the same history are listed together, above one copy of it.
-fn disagreements(history: History, found: [Phase]) -> Text {
+fn disagreements(history: History, phases: [Phase]) -> Text {
+  found = phases.filter(phase => phase.is_disagreement())
   if found.is_empty() { return "The controllers never disagree.\n" }
 
   var indexes_by_history = Map<List<Text>, List<Int>>()
-  for index, phase in found {
-    indexes_by_history.get_or_insert(notation.lines(reducer.reduce(history, phase)), []).push(index)
+  for index, reduced in reducer.reduce(history, phases) {
+    indexes_by_history.get_or_insert(notation.lines(reduced), []).push(index)
   }
 
   count = found.size.with_noun("disagreement", "disagreements")
