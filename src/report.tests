@@ -198,3 +198,17 @@ test "whatever the controllers remember, twice the days take about twice the wor
   expect seconds_played("{cause.steps}; {routine.steps(4)}")
     < 3 * seconds_played("{cause.steps}; {routine.steps(2)}")
 }
+
+// How many spans are played to write this report. With a noisy switch, those are what costs.
+fn spans_played(steps: Str) -> Int {
+  first = Firmware.filter.calls.size
+  _ = report_of(steps)
+  Firmware.filter.calls[first..].sum(call => call.args.spans.size)
+}
+
+test "four times the noise on a switch takes about four times the work" {
+  set_time_limit(5m)
+  glitch = "wait 3s; borewell empty; wait 1s; borewell not empty; "
+  expect spans_played("roof low; {glitch.repeat(400)}wait 25m")
+    < 8 * spans_played("roof low; {glitch.repeat(100)}wait 45m")
+}
