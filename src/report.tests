@@ -1,6 +1,7 @@
 import random
 import ./firmware { Board, Firmware }
 import ./helpers { Flips, flicker }
+import ./inputs { Signal }
 import ./replacement
 import ./simulation
 
@@ -211,4 +212,22 @@ test "four times the noise on a switch takes about four times the work" {
   glitch = "wait 3s; borewell empty; wait 1s; borewell not empty; "
   expect spans_played("roof low; {glitch.repeat(400)}wait 25m")
     < 8 * spans_played("roof low; {glitch.repeat(100)}wait 45m")
+}
+
+test "so does noise on any other wire, whatever the disagreement" {
+  set_time_limit(5m)
+  signal = each(Signal.all.filter(wire => wire != :power_cut))
+  (usual, odd) = match signal {
+    :roof_low => (signal.when_set, signal.when_cleared)
+    else => (signal.when_cleared, signal.when_set)
+  }
+
+  // Half an hour of pumping leads to a rest that differs, or to a run that's remembered.
+  ending = each("underground empty; wait 20m", "{flicker}; wait 11m")
+  work = [50, 200].map(count => {
+    noise = "wait {1800 / count - 1}s; {odd}; wait 1s; {usual}; ".repeat(count)
+    spans_played("roof low; {noise}wait 1s; {ending}")
+  })
+
+  expect work[1] < 8 * work[0]
 }
