@@ -97,5 +97,6 @@ comparison.
 - That in a reduced history's last second both controllers act as they did in the disagreement, and
   give the same reasons, and that no one step or second can be taken out. A shorter history may
   still exist, and the same reasons can have more than one cause.
-- That twice the days take about twice the work, even with a stuck switch or a fault that's left.
+- That twice the days or the noise take about twice the work, even with a stuck switch or a fault
+  that nobody resets.
 - The simulated house, reading and writing histories, the chart, the options and the exit codes.

@@ -1,5 +1,5 @@
 // Cuts a history down to what a disagreement needs, by replaying smaller ones on new controllers.
-import ./history { History, Seconds, Span }
+import ./history { History, Seconds, Span, Step }
 import ./inputs { Inputs }
 import ./shadow { Actions, Phase }
 
@@ -97,13 +97,21 @@ fn Search.drop_steps(edit self) {
     count = count.ceil_div(2)
     var at = 0
     while at < steps.size {
-      if @attempt(History.from_steps(steps[..at] + steps[min(at + count, steps.size)..])) {
+      if @drop_batch(steps, at, min(at + count, steps.size)) {
         steps = @best.steps()
       } else {
         at += count
       }
     }
   }
+}
+
+// If the time that those steps take is needed, this tries without just their changes.
+fn Search.drop_batch(edit self, steps: [Step], from: Int, until: Int) -> Bool {
+  if @attempt(History.from_steps(steps[..from] + steps[until..])) { return true }
+  waits = steps[from..until].filter(step => step is :wait(_))
+  0 < waits.size < until - from
+    and @attempt(History.from_steps(steps[..from] + waits + steps[until..]))
 }
 
 // Tries to take half off each wait, then a quarter, and so on down to a second.

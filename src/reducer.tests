@@ -19,8 +19,9 @@ test "a cause is found though it was days before the disagreement" {
 
   // The old controller counts both runs toward one limit. The new one rests 15 minutes between
   // them.
-  second_run = "roof full; wait 4m54s; roof not full; wait 10m8s"
-  expect reduced == ["roof low; wait 30m3s; power off; wait 1s; power on; {second_run}"]
+  second_run = "wait 4m54s; roof low; wait 10m8s"
+  expect reduced
+    == ["roof low; wait 30m3s; power off; roof not low; wait 1s; power on; {second_run}"]
 }
 
 fn shows(steps: [Step], goal: Actions) -> Bool {
