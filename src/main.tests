@@ -69,3 +69,11 @@ test "a number of days that can't be simulated is refused" with scenarios {
     expect outcome.exit_code == 2 and outcome.stderr.contains("has to be at least 1")
   })
 }
+
+test "a cut that lasts no time is refused, and not left out" with scenarios {
+  stderr = "rooftop: line 3: this change would last no time, so put a wait after it\n"
+  with_tool(() => {
+    expect run_command("replay", input: "roof low\nwait 5m\npower off\npower on\nwait 10m\n")
+      == CommandResult { exit_code: 1, stderr }
+  })
+}
