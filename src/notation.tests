@@ -1,3 +1,5 @@
+import ./inputs { Inputs }
+
 expect parse("").spans.is_empty()
 
 expect parse("  roof low  # bath time\n\nwait 2m30s\r\n").steps()
@@ -36,4 +38,36 @@ test "a history reads back as it was written" (changes: List<(Signal, Bool, u32)
 
   written = History.from_steps(steps)
   expect parse(lines(written).join("\n")) == written
+}
+
+// The inputs during the first wait from that step on, or none if there's no wait.
+fn next_inputs(steps: [Step], at: Int) -> Inputs? {
+  wait = at + try steps[at..].find_where(step => step is :wait(_))
+  History.from_steps(steps[..wait + 1]).spans.last()?.inputs
+}
+
+// Whether a controller would never see what that step changes.
+fn is_lost(steps: [Step], at: Int) -> Bool {
+  :set(signal, value) = steps[at] else return false
+  before = next_inputs(steps[..at] + [:wait(1)], at)
+  before?.signal(signal) != value and next_inputs(steps, at)?.signal(signal) != value
+}
+
+test "a history is refused just when one of its changes would be lost" (
+  changes: List<(Signal, Bool, Bool)>,
+) {
+  var steps = List<Step>()
+  for (signal, value, has_wait) in changes {
+    steps.push(:set(signal, value))
+    if has_wait { steps.push(:wait(1)) }
+  }
+
+  steps.push(:wait(1))
+  loses_change = List.filled_by(steps.size, at => is_lost(steps, at)).has(true)
+  text = steps.map(step => format_step(step)).join("\n")
+  if loses_change {
+    expect parse(text) fails BadLine { .. }
+  } else {
+    expect parse(text) == History.from_steps(steps)
+  }
 }
