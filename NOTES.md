@@ -37,5 +37,5 @@
 - The reset button does nothing while the power is off.
 - Holding reset down doesn't keep a dry pump running. It stops after 30 seconds, and takes its rest.
 - A cut restarts the count of dry seconds toward a fault.
-- A history has to end with a wait, unless it's empty.
+- A history has to end with a wait, unless it's empty, and can't undo a change before the next wait.
 - Only a whole day gets a chart. A column is 20 minutes, and shows the last source used in it.

@@ -1,13 +1,13 @@
 // Histories as text, with a step on each line, such as "roof low" or "wait 2m30s".
 import time
 import ./history { History, Seconds, Step }
-import ./inputs { Signal }
+import ./inputs { Inputs, Signal }
 
 pub table Problem | message: LogLine {
   unknown_step    | "expected a step, such as \"roof low\", \"power off\" or \"wait 5m\""
   bad_wait        | "a wait is a whole number of seconds, at least one, such as 45s or 1h30m"
   too_long        | "the history is too long to count its seconds"
-  no_last_wait    | "this change would last no time, so put a wait after it"
+  no_time         | "this change would last no time, so put a wait after it"
 }
 
 pub data BadLine { number: Int, problem: Problem }
@@ -35,20 +35,32 @@ fn format_step(step: Step) -> Text {
 // Ignores indentation, blank lines and anything after a #.
 pub fn parse(text: Str) -> History {
   var steps = List<Step>(), total_seconds = 0, number = 0
+  var inputs = Inputs {}, changed_on = Map<Signal, Int>()  // the line of each change since a wait
   for index, line in text.lines() {
     words = line.cut('#').0.trim()
     if words.is_empty() { continue }
     number = index + 1
     step = parse_step(words) catch problem { fail BadLine { number, problem } }
-    if step is :wait(seconds) {
-      total_seconds = total_seconds.checked_add(seconds)
-        else fail BadLine { number, problem: :too_long }
+    match step {
+      :wait(seconds) => {
+        total_seconds = total_seconds.checked_add(seconds)
+          else fail BadLine { number, problem: :too_long }
+        changed_on.clear()
+      }
+      :set(signal, value) => if inputs.signal(signal) != value {
+        if changed_on.get(signal) is some(undone) {
+          fail BadLine { number: undone, problem: :no_time }
+        }
+
+        changed_on[signal] = number
+        inputs.signal(signal) = value
+      }
     }
 
     steps.push(step)
   }
 
-  if steps.last() is some(:set(_, _)) { fail BadLine { number, problem: :no_last_wait } }
+  if steps.last() is some(:set(_, _)) { fail BadLine { number, problem: :no_time } }
   History.from_steps(steps)
 }
 

@@ -9,7 +9,12 @@ expect lines(parse("power off\nwait 90s\npower on\nwait 60m"))
   == ["power off", "wait 1m30s", "power on", "wait 1h"]
 
 expect parse("wait 1s\n\nroof damp") fails BadLine { number: 3, problem: :unknown_step }
-expect parse("wait 1s\nroof low\n\n") fails BadLine { number: 2, problem: :no_last_wait }
+expect parse("wait 1s\nroof low\n\n") fails BadLine { number: 2, problem: :no_time }
+
+expect parse("reset pressed\nroof low\nreset released\nwait 1s") fails BadLine {
+  number: 1,
+  problem: :no_time,
+}
 
 test "a wait is a positive, whole number of seconds" {
   length = each("0s", "-5s", "1.5s", "200ms", "5", "soon", "99999999999999999999h")
