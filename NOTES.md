@@ -1,6 +1,17 @@
 # Notes
 
 ## Open questions
+- **Should a fill's runs share one 40-minute limit?** They don't. If the full switch sticks open,
+  the replacement goes on overflowing the roof for as long as a cut or an empty source ends each run
+  early. The old controller forgets the fill at the first cut.
+- **Should dry seconds be kept through a cut?** They aren't. If cuts keep coming within 30 seconds
+  of each start, the replacement keeps pumping a dry line, and never tries the borewell.
+- **Should a switch that never settles be a fault?** It isn't, since the filter is kept as it was.
+  One that chatters evenly keeps its last reading, and after a cut it keeps both pumps off.
+- **Must a reduced history have the disagreement's real cause?** It only has to end the same way.
+  So it may lean on a power cut, though the two would have disagreed without one.
+- **Should `replay` limit a history's length?** It doesn't. It plays every second, so a century of
+  waiting takes about a minute, and it accepts waits that would never finish.
 - **Do the spec's rules bind the old controller too?** They're taken as the replacement's. The old
   one breaks rules 3 and 4, in the parts that are being replaced.
 - **Does "reads" mean before or after the filter?** After. So the pump runs on for the 8 seconds that
@@ -36,6 +47,5 @@
 - Changing source stops the pump, so it takes a rest. So does a run that a cut ends.
 - The reset button does nothing while the power is off.
 - Holding reset down doesn't keep a dry pump running. It stops after 30 seconds, and takes its rest.
-- A cut restarts the count of dry seconds toward a fault.
 - A history has to end with a wait, unless it's empty, and can't undo a change before the next wait.
 - Only a whole day gets a chart. A column is 20 minutes, and shows the last source used in it.

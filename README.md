@@ -40,6 +40,7 @@ A simulated year takes about 15 seconds.
     printf 'roof low\nwait 20m\npower off\nwait 5s\npower on\nwait 15m\n' | tmp/main replay
 
 Each line is a wait, such as `wait 1h30m`, or one of these changes. A `#` begins a comment.
+Only a wait takes time, so put one between `power off` and `power on`.
 
 | At the start, and to change back | Change |
 |-|-|
@@ -69,11 +70,12 @@ fails. They're judged by a record of its inputs and its pump (src/past.stet), an
 - The pump never runs while its source reads empty or has a fault, while the roof reads full, or
   without power or readings.
 - A source gets a fault when it's been pumped for 30 seconds in a row with no flow, and at no other
-  time. A power cut never clears a fault. The reset button clears both, if the power is on.
+  time. It takes a 31st second of power to notice, so a cut that comes sooner prevents the fault.
+- A power cut never clears a fault. The reset button clears both, if the power is on.
 - The pump never starts until it has had its whole rest, with power on, however many cuts there
   were, or within 2 minutes of a cut.
 - The borewell only runs while the underground tank reads empty or has a fault.
-- No run lasts more than 40 minutes.
+- No run lasts more than 40 minutes. A fill can take any number of shorter runs.
 - The pump only runs during a fill. That begins when the roof reads low, and only ends when it reads
   full or a run reaches 40 minutes, so it outlasts a cut or a change of source.
 - During a fill, a rested pump with steady power and a usable source starts, and runs on until one
@@ -92,11 +94,12 @@ comparison.
 - All of the C code: the old controller, the filter, and the wiring in src/firmware.c, through which
   the replacement's readings, cuts, dry lines and resets all pass.
 - Which reason the replacement gives when several are true, and that the report shows that one.
+- That the report puts each controller in its own column.
 - That the report marks and lists every disagreement once, with its time and length. The test finds
   them for itself, by comparing the two pumps second by second.
 - That in a reduced history's last second both controllers act as they did in the disagreement, and
   give the same reasons, and that no one step or second can be taken out. A shorter history may
-  still exist, and the same reasons can have more than one cause.
+  still exist, and a history may reach the same ending by another cause than the real one.
 - That twice the days or the noise take about twice the work, even with a stuck switch or a fault
   that nobody resets.
 - The simulated house, reading and writing histories, the chart, the options and the exit codes.
