@@ -1,5 +1,6 @@
 // These tests run the real main, and the real C code, on a simulated machine.
 import server/scenarios { CommandResult, run_command }
+import ./helpers { flicker }
 
 fn with_tool(scene: fn()) { scenarios.run(main, autostart: false, scene) }
 
@@ -76,4 +77,108 @@ test "a cut that lasts no time is refused, and not left out" with scenarios {
     expect run_command("replay", input: "roof low\nwait 5m\npower off\npower on\nwait 10m\n")
       == CommandResult { exit_code: 1, stderr }
   })
+}
+
+// Takes steps with semicolons between them.
+fn expect_replay(steps: Str, expected: Str) {
+  input = steps.replace(";", "\n")
+  with_tool(() => {
+    expect run_command("replay", input: input) == CommandResult { stdout: expected }
+  })
+}
+
+test "with the full switch stuck open, cuts don't make a fill overflow the roof" with scenarios {
+  steps = "roof low; wait 1m; roof not low; wait 38m; {flicker}; wait 58m; {flicker}; wait 70m"
+  expected = """
+    Day 1
+                old                         new
+      00:00:00  off: switches not settled   off: switches not settled
+      00:00:03  starts: underground         starts: underground
+      00:39:00  stops: no power             stops: no power
+      00:58:30  off: no fill in progress    starts: underground             #1
+      00:59:33  off: no fill in progress    stops: run limit
+
+    1 disagreement, reduced to 1 history.
+
+    Old off: no fill in progress. New starts: underground.
+      #1 on day 1 at 00:58:30, for 1m3s
+          roof low
+          wait 4s
+          power off
+          roof not low
+          wait 1s
+          power on
+          wait 3m1s
+
+    """
+  expect_replay(steps, expected)
+}
+
+test "a roof that's still low gets a new fill, after a rest for the latest run" with scenarios {
+  steps = "roof low; wait 39m; {flicker}; wait 30m"
+  expected = """
+    Day 1
+                old                         new
+      00:00:00  off: switches not settled   off: switches not settled
+      00:00:03  starts: underground         starts: underground
+      00:39:00  stops: no power             stops: no power
+      00:39:04  starts: underground         off: resting                    #1
+      00:41:04  stops: run limit            off: resting
+      00:51:04  starts: underground         off: resting                    #2
+      00:58:30  runs on: underground        starts: underground
+      00:59:33  runs on: underground        stops: run limit                #3
+      01:02:33  runs on: underground        starts: underground
+
+    3 disagreements, reduced to 3 histories.
+
+    Old starts: underground. New off: resting.
+      #1 on day 1 at 00:39:04, for 2m
+          roof low
+          wait 4s
+          power off
+          wait 1s
+          power on
+          wait 4s
+
+    Old starts: underground. New off: resting.
+      #2 on day 1 at 00:51:04, for 7m26s
+          roof low
+          wait 50m4s
+
+    Old runs on: underground. New stops: run limit.
+      #3 on day 1 at 00:59:33, for 3m
+          roof low
+          wait 38m59s
+          power off
+          wait 1s
+          power on
+          wait 20m33s
+
+    """
+  expect_replay(steps, expected)
+}
+
+test "both sources share a fill's 40 minutes" with scenarios {
+  steps = "roof low; wait 1m; roof not low; wait 18m56s; underground empty; wait 55m"
+  expected = """
+    Day 1
+                old                         new
+      00:00:00  off: switches not settled   off: switches not settled
+      00:00:03  starts: underground         starts: underground
+      00:20:03  stops: source empty         stops: source empty
+      00:30:03  starts: borewell            starts: borewell
+      00:50:03  runs on: borewell           stops: run limit                #1
+      01:10:03  stops: run limit            off: no fill in progress
+
+    1 disagreement, reduced to 1 history.
+
+    Old runs on: borewell. New stops: run limit.
+      #1 on day 1 at 00:50:03, for 20m
+          roof low
+          wait 19m56s
+          underground empty
+          wait 30m8s
+
+    """
+  expect_replay(steps, expected)
 }
