@@ -66,8 +66,11 @@ pub type Controller {
   // The pump only runs during a fill, which the last second of a 40-minute run ends.
   claim if 0 < past.current_run(@seconds) < 2400 { past.is_filling(@seconds) }
 
-  // No run lasts more than 40 minutes.
-  claim past.current_run(@seconds) <= 2400
+  // No run lasts more than 40 minutes, and nor do all of a fill's runs together.
+  claim past.current_run(@seconds) <= past.pumped_in_fill(@seconds) <= 2400
+
+  // So even if it never reads full, the roof gets 40 minutes of water at most once it isn't low.
+  claim past.pumped_since_low(@seconds) <= past.pumped_in_fill(@seconds)
 
   // Nor does any grind on without water for more than 30 seconds, even if reset is held down.
   claim past.dry_seconds(@seconds) <= if past.pump(@seconds) is none { 30 } else { 29 }

@@ -85,6 +85,24 @@ pub spec fn is_filling(seconds: [Second]) -> Bool {
   needs_water(is_filling(seconds[..seconds.size - 1]), readings(seconds))
 }
 
+// How long the pump has run since the latest fill began, from both sources together.
+pub spec fn pumped_in_fill(seconds: [Second]) -> Int {
+  claim result >= 0
+
+  if seconds.size == 0 { return 0 }
+  earlier = seconds[..seconds.size - 1]
+  begins_fill = not is_filling(earlier) and needs_water(false, readings(seconds))
+  so_far = if begins_fill { 0 } else { pumped_in_fill(earlier) }
+  if pump(seconds) is none { so_far } else { so_far + 1 }
+}
+
+// How long the pump has run since the roof last read low. This knows nothing of fills.
+pub spec fn pumped_since_low(seconds: [Second]) -> Int {
+  if seconds.size == 0 or readings(seconds)?.roof_low == true { return 0 }
+  so_far = pumped_since_low(seconds[..seconds.size - 1])
+  if pump(seconds) is none { so_far } else { so_far + 1 }
+}
+
 pub spec fn needs_water(was_filling: Bool, filtered: Switches?) -> Bool {
   switches = filtered else return was_filling
   not switches.roof_full and (was_filling or switches.roof_low)

@@ -25,6 +25,27 @@ test "a full switch that's stuck open gets one run, even if the power fails as t
   expect timeline_of("{run}; {flicker}; wait 5h3s").ends_with("no_power 1s, unsettled 3s, idle 5h")
 }
 
+// The ways to break off a run. Each leaves a source that can be used.
+table Interruption | steps: Str {
+  cut              | "power off; wait 1s; power on"
+  tank_empties     | "underground empty"
+  tanker_comes     | "underground not empty"
+  both_empty       | "underground empty; borewell empty; wait 1m; borewell not empty"
+  fault_and_reset  | "underground line dry; wait 1m; underground line primed; reset pressed"
+}
+
+test "a full switch that's stuck open gets just 40 minutes, however they're interrupted" (
+  interruptions: List<(Pause, Interruption)>,
+) {
+  var steps = "roof low; wait 4s; roof not low"
+  for (pause, interruption) in interruptions {
+    steps.add("; wait {pause.seconds}s; {interruption.steps}; wait 1s; reset released")
+  }
+
+  pumps = helpers.pump_by_second(play(helpers.history_of("{steps}; wait 3h")))
+  expect pumps.count(pump => pump is not none) == 2400
+}
+
 test "it changes to the borewell and back, with a rest of at least 3 minutes each time" {
   expect timeline_of("roof low; wait 1m; underground empty; wait 4m")
     == "unsettled 3s, underground 1m4s, source_empty 1s, resting 2m59s, borewell 53s"
