@@ -1,9 +1,6 @@
 # Notes
 
 ## Open questions
-- **Should a fill's runs share one 40-minute limit?** They don't. If the full switch sticks open,
-  the replacement goes on overflowing the roof for as long as a cut or an empty source ends each run
-  early. The old controller forgets the fill at the first cut.
 - **Should dry seconds be kept through a cut?** They aren't. If cuts keep coming within 30 seconds
   of each start, the replacement keeps pumping a dry line, and never tries the borewell.
 - **Should a switch that never settles be a fault?** It isn't, since the filter is kept as it was.
@@ -31,6 +28,8 @@
 4. The borewell is chosen only when the underground tank can't be used.
 5. When the roof needs water and nothing forbids pumping, the pump runs.
 6. Every disagreement is reported, with a history that really shows it.
+7. The replacement never pumps for more than 40 minutes in one fill, however often it's interrupted.
+8. A power cut never gives back a fill's pumping time.
 
 ## Other rules
 - A disagreement begins whenever a pump starts or stops and the two then differ, in whether they run
@@ -43,7 +42,9 @@
   fourth second, and does again after each cut.
 - A reduced history is of switch contacts and not of water, so a tank may empty in seconds there.
 - A roof that reads both low and full is taken as full.
-- A run that reaches 40 minutes ends the fill, unless the roof still reads low.
+- A fill's 2,400th pumped second ends it, even if a cut follows at once. The stop is a "run limit".
+- The next fill begins when the roof reads low, which may be at once, though the pump still stops
+  and rests. It has a fresh 40 minutes. Reading low during a fill doesn't renew them.
 - Changing source stops the pump, so it takes a rest. So does a run that a cut ends.
 - The reset button does nothing while the power is off.
 - Holding reset down doesn't keep a dry pump running. It stops after 30 seconds, and takes its rest.

@@ -15,8 +15,8 @@ The last of those prints this, in part. U is the underground tank and B is the b
                 00       03       06       09       12       15       18       21
       no power  ..................xxxxx....xxxxxxxxxxxxxxx.......................xxx....
       old pump  ....................UU.UBB..............................BBB.............
-      new pump  ....................UUUUBB..............................BBB.............
-      disagree  ....................!!!!!...............................................
+      new pump  ....................UUUUU...............................BBB.............
+      disagree  ....................!!!!!!..............................................
 
                 old                         new
       07:10:40  stops: no power             stops: no power
@@ -60,8 +60,9 @@ minutes. Pumping for 30 seconds with no flow gives that source a fault, until re
 | | Old (firmware/pumpctl.c) | New (src/controller.stet) |
 |-|-|-|
 | Source | Once on the borewell, stays there for the fill if it can | Goes back to the underground tank as soon as it's usable |
-| Rest | 10 minutes | Half as long as the run, and at least 3 minutes |
-| Kept through a cut | Faults, and run time, which counts toward the next run | Faults, the rest that's owed, and a fill in progress |
+| The 40 minutes | For each run | For each fill, from both sources together, through cuts, rests, faults and resets |
+| Rest | 10 minutes | Half as long as the latest run, and at least 3 minutes |
+| Kept through a cut | Faults, and run time, which counts toward the next run | Faults, the rest that's owed, and a fill in progress with its pumping time |
 | When power returns | Starts at once if the roof reads low | Waits for 2 minutes of unbroken power |
 
 ## What's proved
@@ -75,9 +76,10 @@ fails. They're judged by a record of its inputs and its pump (src/past.stet), an
 - The pump never starts until it has had its whole rest, with power on, however many cuts there
   were, or within 2 minutes of a cut.
 - The borewell only runs while the underground tank reads empty or has a fault.
-- No run lasts more than 40 minutes. A fill can take any number of shorter runs.
+- All of a fill's runs add up to 40 minutes at most, and a cut gives none of that time back. So even
+  with the full switch stuck open, the roof gets no more than that after it last read low.
 - The pump only runs during a fill. That begins when the roof reads low, and only ends when it reads
-  full or a run reaches 40 minutes, so it outlasts a cut or a change of source.
+  full or has had its 40 minutes, so it outlasts a cut or a change of source.
 - During a fill, a rested pump with steady power and a usable source starts, and runs on until one
   of the rules above stops it.
 

@@ -3,7 +3,7 @@ import ./inputs { Switches }
 import ./past { Second }
 import ./timeline { Source, Status }
 
-const max_run_seconds = 40 * 60
+const max_fill_seconds = 40 * 60
 const max_dry_seconds = 30
 const min_rest_seconds = 3 * 60
 const mains_wait_seconds = 2 * 60
@@ -28,6 +28,7 @@ fn Faults.of(self, source: Source) -> edit Bool {
 data Saved {
   faults: Faults = Faults {},
   is_filling: Bool = false,  // the roof has read low, and the pump hasn't yet filled it
+  fill_seconds: Int = 0,  // pumped since the latest fill began, from both sources
   rest_owed: Int = 0,  // before the next run. It's charged as the pump runs, and not when it stops.
 }
 
@@ -37,6 +38,7 @@ data Memory {
   saved: Saved = Saved {},
   source: Source? = none,  // none while the pump is off
   run_seconds: Int = 0,
+  reached_limit: Bool = false,  // this run used up its fill, so it stops even if another begins
   dry_seconds: Int = 0,
   mains_wait_left: Int = 0,
 }
@@ -51,6 +53,9 @@ pub type Controller {
   claim @memory.dry_seconds == if @memory.source is none { 0 } else { past.dry_seconds(@seconds) }
   claim @memory.saved.rest_owed == max(past.required_rest(@seconds) - past.rest_taken(@seconds), 0)
   claim @memory.saved.is_filling == past.is_filling(@seconds)
+  claim @memory.saved.fill_seconds == past.pumped_in_fill(@seconds)
+  claim @memory.reached_limit
+    == (past.pump(@seconds) is not none and past.pumped_in_fill(@seconds) == 2400)
   claim @memory.mains_wait_left == max(past.unsteady_seconds_left(@seconds), 0)
 
   // A source has a fault from its 30th dry second until the next reset, and at no other time.
@@ -63,8 +68,10 @@ pub type Controller {
   // The source that's being pumped has no fault.
   claim if past.pump(@seconds) is some(source) { not past.has_fault(@seconds, source) }
 
-  // The pump only runs during a fill, which the last second of a 40-minute run ends.
-  claim if 0 < past.current_run(@seconds) < 2400 { past.is_filling(@seconds) }
+  // The pump only runs during a fill, which its 2,400th pumped second ends.
+  claim if past.pump(@seconds) is not none and past.pumped_in_fill(@seconds) < 2400 {
+    past.is_filling(@seconds)
+  }
 
   // No run lasts more than 40 minutes, and nor do all of a fill's runs together.
   claim past.current_run(@seconds) <= past.pumped_in_fill(@seconds) <= 2400
@@ -90,6 +97,9 @@ pub fn Controller.cut_power(edit self) {
 
   // A cut stops the pump. It never clears a fault or shortens a rest, and a fill isn't forgotten.
   claim @memory.source is none and @memory.saved == old @memory.saved
+
+  // It gives back none of a fill's pumping time.
+  claim past.pumped_in_fill(@seconds) == past.pumped_in_fill(old @seconds)
 
   @memory = Memory { saved: @memory.saved, mains_wait_left: mains_wait_seconds }
   @seconds = proof_only(@seconds + [:unpowered])
@@ -153,7 +163,7 @@ pub fn Controller.tick(edit self, panel: Panel) -> Status {
       and not readings.roof_full
       and past.can_use(@seconds, source)
       and (source == :underground or not past.can_use(@seconds, :underground))
-      and past.current_run(old @seconds) < 2400 {
+      and past.pumped_in_fill(old @seconds) < 2400 {
     result == :running(source)
   }
 
@@ -177,8 +187,9 @@ fn Memory.observe(edit self, panel: Panel) {
   readings = panel.readings else return
   if readings.roof_full {
     @saved.is_filling = false
-  } else if readings.roof_low {
+  } else if readings.roof_low and not @saved.is_filling {
     @saved.is_filling = true
+    @saved.fill_seconds = 0
   }
 }
 
@@ -188,7 +199,7 @@ fn Memory.decide(self, filtered: Switches?) -> Status {
   if @source is some(source) {
     if @dry_seconds >= max_dry_seconds { return :off(:no_flow) }
     if readings.roof_full { return :off(:roof_full) }
-    if @run_seconds >= max_run_seconds { return :off(:run_limit) }
+    if @reached_limit { return :off(:run_limit) }
     if reads_empty(readings, source) { return :off(:source_empty) }
     return if best == source { :running(source) } else { :off(:changeover) }
   }
@@ -221,12 +232,15 @@ fn Memory.count_second(edit self, source: Source?) {
   @source = source
   if source is not none {
     @run_seconds += 1
+    @saved.fill_seconds += 1
     @saved.rest_owed = max(@run_seconds.ceil_div(2), min_rest_seconds)
 
     // After so long the full switch may be stuck, so don't go on unless the roof reads low again.
-    if @run_seconds >= max_run_seconds { @saved.is_filling = false }
+    @reached_limit = @saved.fill_seconds >= max_fill_seconds
+    if @reached_limit { @saved.is_filling = false }
   } else {
     @run_seconds = 0
+    @reached_limit = false
     @dry_seconds = 0
     if @saved.rest_owed > 0 { @saved.rest_owed -= 1 }
   }

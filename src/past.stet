@@ -78,10 +78,10 @@ pub spec fn can_use(seconds: [Second], source: Source) -> Bool {
   }
 }
 
-// A fill begins when the roof reads low, and ends when it reads full or a run reaches 40 minutes.
-// Nothing else ends it: not a cut, a fault or a change of source.
+// A fill begins when the roof reads low, and ends when it reads full or has had 40 minutes of
+// pumping. Nothing else ends it: not a cut, a fault or a change of source.
 pub spec fn is_filling(seconds: [Second]) -> Bool {
-  if seconds.size == 0 or current_run(seconds) >= 2400 { return false }
+  if seconds.size == 0 or pumped_in_fill(seconds) >= 2400 { return false }
   needs_water(is_filling(seconds[..seconds.size - 1]), readings(seconds))
 }
 
@@ -124,7 +124,7 @@ pub spec fn bears_out(seconds: [Second], reason: Reason) -> Bool {
     :source_empty => (pump(earlier) == :underground and switches.underground_empty)
       or (pump(earlier) == :borewell and switches.borewell_empty)
     :no_flow => dry_seconds(seconds) == 30
-    :run_limit => current_run(earlier) == 2400
+    :run_limit => pump(earlier) is not none and pumped_in_fill(earlier) == 2400
     :changeover => pump(earlier) == :borewell and can_use(seconds, :underground)
   }
 }
@@ -135,7 +135,7 @@ pub spec fn keeps_rules(seconds: [Second]) -> Bool {
   if seconds.size == 0 { return true }
   earlier = seconds[..seconds.size - 1]
   is_wanted = needs_water(is_filling(earlier), readings(seconds))
-  may_go_on = pump(earlier) == best_source(seconds) and current_run(earlier) < 2400
+  may_go_on = pump(earlier) == best_source(seconds) and pumped_in_fill(earlier) < 2400
   due = if is_wanted and (may_go_on or may_start(earlier)) { best_source(seconds) } else { none }
   pump(seconds) == due and keeps_rules(earlier)
 }

@@ -46,6 +46,27 @@ test "a full switch that's stuck open gets just 40 minutes, however they're inte
   expect pumps.count(pump => pump is not none) == 2400
 }
 
+// After these steps a fill has a minute left, which it starts on in the next second.
+const nearly_spent = "roof low; wait 1m3s; roof not low; wait 38m; {flicker}; wait 19m30s"
+
+test "a fill's last second ends it, even if a cut follows at once" {
+  expect timeline_of("{nearly_spent}; wait 1m; {flicker}; wait 1h3s")
+    .ends_with("underground 1m, no_power 1s, unsettled 3s, idle 1h")
+  expect timeline_of("{nearly_spent}; wait 59s; {flicker}; wait 1h")
+    .ends_with("resting 2m57s, underground 1s, run_limit 1s, idle 56m58s")
+}
+
+test "reading low during a fill doesn't renew its limit" {
+  expect timeline_of("{nearly_spent}; roof low; wait 30s; roof not low; wait 1h31s")
+    .ends_with("underground 1m, run_limit 1s, idle 1h")
+}
+
+test "the next fill has a fresh 40 minutes, however the last one ended" {
+  ending = each("wait 1s", "wait 2m", "wait 1m; {flicker}", "roof full; wait 9s; roof not full")
+  expect timeline_of("{nearly_spent}; {ending}; roof low; wait 5m; roof not low; wait 1h")
+    .contains("underground 40m, run_limit 1s, idle")
+}
+
 test "it changes to the borewell and back, with a rest of at least 3 minutes each time" {
   expect timeline_of("roof low; wait 1m; underground empty; wait 4m")
     == "unsettled 3s, underground 1m4s, source_empty 1s, resting 2m59s, borewell 53s"
