@@ -182,3 +182,127 @@ test "both sources share a fill's 40 minutes" with scenarios {
     """
   expect_replay(steps, expected)
 }
+
+test "cuts don't keep the replacement pumping a dry line" with scenarios {
+  steps = "underground line dry; roof low; wait 23s; {flicker}; wait 200s; {flicker}; wait 200s"
+  expected = """
+    Day 1
+                old                         new
+      00:00:00  off: switches not settled   off: switches not settled
+      00:00:03  starts: underground         starts: underground
+      00:00:23  stops: no power             stops: no power
+      00:00:27  starts: underground         off: resting                    #1
+      00:00:57  stops: no flow, so a fault  off: resting
+      00:03:24  off: resting                starts: underground             #2
+      00:03:35  off: resting                stops: no flow, so a fault
+      00:03:48  starts: borewell            off: resting                    #3
+      00:06:36  runs on: borewell           starts: borewell
+
+    3 disagreements, reduced to 3 histories.
+
+    Old starts: underground. New off: resting.
+      #1 on day 1 at 00:00:27, for 30s
+          roof low
+          wait 4s
+          power off
+          wait 1s
+          power on
+          wait 4s
+
+    Old off: resting. New starts: underground.
+      #2 on day 1 at 00:03:24, for 11s
+          power off
+          roof low
+          underground line dry
+          wait 1s
+          power on
+          wait 2m1s
+
+    Old starts: borewell. New off: resting.
+      #3 on day 1 at 00:03:48, for 2m48s
+          roof low
+          underground line dry
+          wait 34s
+          power off
+          wait 1s
+          power on
+          wait 4s
+
+    """
+  expect_replay(steps, expected)
+}
+
+test "a cut hides the 30th dry second, and a reset leaves the other 29" with scenarios {
+  reset = "reset pressed; wait 1s; reset released"
+  steps = "underground line dry; roof low; wait 33s; {flicker}; wait 1m; {reset}; wait 3m"
+  expected = """
+    Day 1
+                old                         new
+      00:00:00  off: switches not settled   off: switches not settled
+      00:00:03  starts: underground         starts: underground
+      00:00:33  stops: no power             stops: no power
+      00:00:37  starts: underground         off: resting                    #1
+      00:01:07  stops: no flow, so a fault  off: resting
+      00:03:34  off: resting                starts: underground             #2
+      00:03:35  off: resting                stops: no flow, so a fault
+
+    2 disagreements, reduced to 2 histories.
+
+    Old starts: underground. New off: resting.
+      #1 on day 1 at 00:00:37, for 30s
+          roof low
+          wait 4s
+          power off
+          wait 1s
+          power on
+          wait 4s
+
+    Old off: resting. New starts: underground.
+      #2 on day 1 at 00:03:34, for 1s
+          power off
+          roof low
+          underground line dry
+          wait 1s
+          power on
+          wait 2m1s
+
+    """
+  expect_replay(steps, expected)
+}
+
+test "each source keeps its own dry seconds while the other runs" with scenarios {
+  both_dry = "underground line dry; borewell line dry"
+  steps =
+    "{both_dry}; roof low; wait 16s; underground empty; wait 5m; underground not empty; wait 3m"
+  expected = """
+    Day 1
+                old                         new
+      00:00:00  off: switches not settled   off: switches not settled
+      00:00:03  starts: underground         starts: underground
+      00:00:23  stops: source empty         stops: source empty
+      00:03:23  off: resting                starts: borewell                #1
+      00:03:53  off: resting                stops: no flow, so a fault
+      00:06:53  off: resting                starts: underground             #2
+      00:07:03  off: resting                stops: no flow, so a fault
+
+    2 disagreements, reduced to 2 histories.
+
+    Old off: resting. New starts: borewell.
+      #1 on day 1 at 00:03:23, for 30s
+          roof low
+          wait 4s
+          underground empty
+          wait 3m8s
+
+    Old off: resting. New starts: underground.
+      #2 on day 1 at 00:06:53, for 10s
+          roof low
+          underground empty
+          borewell line dry
+          wait 3m26s
+          underground not empty
+          wait 8s
+
+    """
+  expect_replay(steps, expected)
+}
