@@ -82,6 +82,9 @@ pub type Controller {
   // Nor does any grind on without water for more than 30 seconds, even if reset is held down.
   claim past.dry_seconds(@seconds) <= if past.pump(@seconds) is none { 30 } else { 29 }
 
+  // Left alone, a line is never seen to run dry for more than 30 seconds, however they're split up.
+  claim every source: Source { past.dry_unattended(@seconds, source) <= 30 }
+
 pub fn Controller.new() -> Controller { Controller {} }
 
 // Returns none while the pump is off.

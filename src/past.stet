@@ -65,6 +65,23 @@ pub spec fn has_fault(seconds: [Second], source: Source) -> Bool {
   has_fault(earlier, source)
 }
 
+// Whether the latest second showed water moving from that source. It shows nothing unless it has
+// power, and the source was pumped in the second before.
+spec fn flow_seen(seconds: [Second], source: Source) -> Bool? {
+  some(:powered(panel, _)) = seconds.last() else return none
+  if pump(seconds[..seconds.size - 1]) == source { panel.has_flow } else { none }
+}
+
+// How long the source has been seen to run dry, since it last gave water or someone pressed reset.
+// This knows nothing of faults.
+pub spec fn dry_unattended(seconds: [Second], source: Source) -> Int {
+  last = seconds.last() else return 0
+  if last is :powered(panel, _) and panel.reset_pressed { return 0 }
+  so_far = dry_unattended(seconds[..seconds.size - 1], source)
+  has_flow = flow_seen(seconds, source) else return so_far
+  if has_flow { 0 } else { so_far + 1 }
+}
+
 // What the switches read in the latest second, or none without power or a settled filter.
 pub spec fn readings(seconds: [Second]) -> Switches? {
   if seconds.last() is some(:powered(panel, _)) { panel.readings } else { none }

@@ -83,6 +83,33 @@ test "dry lines are faults, which outlast a cut and are cleared by a reset" {
     .ends_with("no_power 1s, unsettled 3s, no_source 1h, underground 1s")
 }
 
+type Moments = Int where 1 <= it <= 30
+
+test "a dry line gets its fault from the 30th second that's seen, however they're interrupted" (
+  interruptions: List<(Moments, Signal)>,
+) {
+  var steps = "roof low; underground line dry; borewell line dry"
+  for (seconds, signal) in interruptions {
+    if signal is :underground_line_dry | :borewell_line_dry { continue }
+    steps.add("; wait {seconds}s; {signal.when_set}; wait 3m; {signal.when_cleared}")
+    if signal == :power_cut { steps.add("; wait 3m") }  // The rest needs power.
+  }
+
+  stretches = play(helpers.history_of("{steps}; wait 1h"))
+  for source in Source.all {
+    var seen = 0, faults = 0
+    for at, stretch in stretches {
+      if stretch.status != :running(source) { continue }
+      stop = stretches[at + 1].status
+      seen += if stop == :off(:no_power) { stretch.seconds - 1 } else { stretch.seconds }
+      if stop == :off(:no_flow) { faults += 1 }
+      expect faults == seen / 30
+    }
+
+    expect faults >= 1 and seen == 30 * faults
+  }
+}
+
 test "a run that's cut off gets its whole rest, and then the fill goes on" {
   expect timeline_of("roof low; wait 1m3s; roof not low; wait 19m; {flicker}; wait 11m")
     .ends_with("underground 20m, no_power 1s, unsettled 3s, resting 9m57s, underground 1m")
