@@ -1,8 +1,6 @@
 # Notes
 
 ## Open questions
-- **Should dry seconds be kept through a cut?** They aren't. If cuts keep coming within 30 seconds
-  of each start, the replacement keeps pumping a dry line, and never tries the borewell.
 - **Should a switch that never settles be a fault?** It isn't, since the filter is kept as it was.
   One that chatters evenly keeps its last reading, and after a cut it keeps both pumps off.
 - **Must a reduced history have the disagreement's real cause?** It only has to end the same way.
@@ -29,7 +27,7 @@
 5. When the roof needs water and nothing forbids pumping, the pump runs.
 6. Every disagreement is reported, with a history that really shows it.
 7. The replacement never pumps for more than 40 minutes in one fill, however often it's interrupted.
-8. A power cut never gives back a fill's pumping time.
+8. A power cut never gives back a fill's pumping time, or a dry second that was counted.
 
 ## Other rules
 - A disagreement begins whenever a pump starts or stops and the two then differ, in whether they run
@@ -46,6 +44,8 @@
 - The next fill begins when the roof reads low, which may be at once, though the pump still stops
   and rests. It has a fresh 40 minutes. Reading low during a fill doesn't renew them.
 - Changing source stops the pump, so it takes a rest. So does a run that a cut ends.
+- A source's count of dry seconds only returns to zero when water is seen to flow from it, or when
+  it gets its fault. The reset button doesn't change it, and nor does a new fill.
 - The reset button does nothing while the power is off.
 - Holding reset down doesn't keep a dry pump running. It stops after 30 seconds, and takes its rest.
 - A history has to end with a wait, unless it's empty, and can't undo a change before the next wait.

@@ -61,8 +61,9 @@ minutes. Pumping for 30 seconds with no flow gives that source a fault, until re
 |-|-|-|
 | Source | Once on the borewell, stays there for the fill if it can | Goes back to the underground tank as soon as it's usable |
 | The 40 minutes | For each run | For each fill, from both sources together, through cuts, rests, faults and resets |
+| The 30 dry seconds | In one run | Added up for each source, through every stop, until it gives water |
 | Rest | 10 minutes | Half as long as the latest run, and at least 3 minutes |
-| Kept through a cut | Faults, and run time, which counts toward the next run | Faults, the rest that's owed, and a fill in progress with its pumping time |
+| Kept through a cut | Faults, and run time, which counts toward the next run | Faults, dry seconds, the rest that's owed, and a fill in progress with its pumping time |
 | When power returns | Starts at once if the roof reads low | Waits for 2 minutes of unbroken power |
 
 ## What's proved
@@ -70,8 +71,9 @@ These hold in every second of the replacement's timeline, whatever it reads and 
 fails. They're judged by a record of its inputs and its pump (src/past.stet), and not by its memory.
 - The pump never runs while its source reads empty or has a fault, while the roof reads full, or
   without power or readings.
-- A source gets a fault when it's been pumped for 30 seconds in a row with no flow, and at no other
-  time. It takes a 31st second of power to notice, so a cut that comes sooner prevents the fault.
+- A source gets a fault at the 30th dry second that's seen since it last gave water or got a fault,
+  and at no other time. No cut, stop or reset gives a counted second back. A pumped second's flow is
+  seen in the next one, so the last second before a cut neither adds to the count nor clears it.
 - A power cut never clears a fault. The reset button clears both, if the power is on.
 - The pump never starts until it has had its whole rest, with power on, however many cuts there
   were, or within 2 minutes of a cut.

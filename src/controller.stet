@@ -15,18 +15,21 @@ pub data Panel {
   reset_pressed: Bool,
 }
 
-data Faults { underground: Bool = false, borewell: Bool = false }
+data BySource<T> { underground: T, borewell: T }
 
-fn Faults.of(self, source: Source) -> edit Bool {
+fn BySource.of(self, source: Source) -> edit T {
   match source {
     :underground => @underground
     :borewell => @borewell
   }
 }
 
+const no_faults = BySource { underground: false, borewell: false }
+
 // The memory that survives a power cut. A cut gives no warning, so this is current every second.
 data Saved {
-  faults: Faults = Faults {},
+  faults: BySource<Bool> = no_faults,
+  dry_seconds: BySource<Int> = BySource { underground: 0, borewell: 0 },  // since flow or a fault
   is_filling: Bool = false,  // the roof has read low, and the pump hasn't yet filled it
   fill_seconds: Int = 0,  // pumped since the latest fill began, from both sources
   rest_owed: Int = 0,  // before the next run. It's charged as the pump runs, and not when it stops.
@@ -39,7 +42,6 @@ data Memory {
   source: Source? = none,  // none while the pump is off
   run_seconds: Int = 0,
   reached_limit: Bool = false,  // this run used up its fill, so it stops even if another begins
-  dry_seconds: Int = 0,
   mains_wait_left: Int = 0,
 }
 
@@ -50,7 +52,8 @@ pub type Controller {
   // The memory agrees with what really happened, whatever cuts there have been.
   claim @memory.source == past.pump(@seconds)
   claim @memory.run_seconds == past.current_run(@seconds)
-  claim @memory.dry_seconds == if @memory.source is none { 0 } else { past.dry_seconds(@seconds) }
+  claim @memory.saved.dry_seconds.underground == past.dry_seconds(@seconds, :underground)
+  claim @memory.saved.dry_seconds.borewell == past.dry_seconds(@seconds, :borewell)
   claim @memory.saved.rest_owed == max(past.required_rest(@seconds) - past.rest_taken(@seconds), 0)
   claim @memory.saved.is_filling == past.is_filling(@seconds)
   claim @memory.saved.fill_seconds == past.pumped_in_fill(@seconds)
@@ -79,11 +82,14 @@ pub type Controller {
   // So even if it never reads full, the roof gets 40 minutes of water at most once it isn't low.
   claim past.pumped_since_low(@seconds) <= past.pumped_in_fill(@seconds)
 
-  // Nor does any grind on without water for more than 30 seconds, even if reset is held down.
-  claim past.dry_seconds(@seconds) <= if past.pump(@seconds) is none { 30 } else { 29 }
+  // No source grinds on past its 30th dry second, even if reset is held down.
+  claim every source: Source { past.dry_seconds(@seconds, source) < 30 }
 
   // Left alone, a line is never seen to run dry for more than 30 seconds, however they're split up.
-  claim every source: Source { past.dry_unattended(@seconds, source) <= 30 }
+  claim every source: Source {
+    past.dry_unattended(@seconds, source)
+      <= if past.has_fault(@seconds, source) { 30 } else { past.dry_seconds(@seconds, source) }
+  }
 
 pub fn Controller.new() -> Controller { Controller {} }
 
@@ -101,8 +107,11 @@ pub fn Controller.cut_power(edit self) {
   // A cut stops the pump. It never clears a fault or shortens a rest, and a fill isn't forgotten.
   claim @memory.source is none and @memory.saved == old @memory.saved
 
-  // It gives back none of a fill's pumping time.
+  // It gives back none of a fill's pumping time, and no dry second that was counted.
   claim past.pumped_in_fill(@seconds) == past.pumped_in_fill(old @seconds)
+  claim every source: Source {
+    past.dry_seconds(@seconds, source) == past.dry_seconds(old @seconds, source)
+  }
 
   @memory = Memory { saved: @memory.saved, mains_wait_left: mains_wait_seconds }
   @seconds = proof_only(@seconds + [:unpowered])
@@ -181,10 +190,14 @@ pub fn Controller.tick(edit self, panel: Panel) -> Status {
 }
 
 fn Memory.observe(edit self, panel: Panel) {
-  if panel.reset_pressed { @saved.faults = Faults {} }
+  if panel.reset_pressed { @saved.faults = no_faults }
   if @source is some(source) {
-    @dry_seconds = if panel.has_flow { 0 } else { @dry_seconds + 1 }
-    if @dry_seconds >= max_dry_seconds { @saved.faults.of(source) = true }
+    edit dry_seconds = @saved.dry_seconds.of(source)
+    dry_seconds = if panel.has_flow { 0 } else { dry_seconds + 1 }
+    if dry_seconds >= max_dry_seconds {
+      dry_seconds = 0
+      @saved.faults.of(source) = true
+    }
   }
 
   readings = panel.readings else return
@@ -200,7 +213,7 @@ fn Memory.decide(self, filtered: Switches?) -> Status {
   readings = filtered else return :off(:unsettled)
   best = choose_source(readings, @saved.faults)
   if @source is some(source) {
-    if @dry_seconds >= max_dry_seconds { return :off(:no_flow) }
+    if @saved.faults.of(source) { return :off(:no_flow) }
     if readings.roof_full { return :off(:roof_full) }
     if @reached_limit { return :off(:run_limit) }
     if reads_empty(readings, source) { return :off(:source_empty) }
@@ -215,7 +228,7 @@ fn Memory.decide(self, filtered: Switches?) -> Status {
   :running(source)
 }
 
-fn choose_source(readings: Switches, faults: Faults) -> Source? {
+fn choose_source(readings: Switches, faults: BySource<Bool>) -> Source? {
   for source in [Source.underground, Source.borewell] {
     if not reads_empty(readings, source) and not faults.of(source) { return source }
   }
@@ -244,7 +257,6 @@ fn Memory.count_second(edit self, source: Source?) {
   } else {
     @run_seconds = 0
     @reached_limit = false
-    @dry_seconds = 0
     if @saved.rest_owed > 0 { @saved.rest_owed -= 1 }
   }
 }

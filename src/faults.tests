@@ -1,5 +1,5 @@
-// The rules for faults are the same in both controllers and for both sources, so each of these
-// tests tries all four pairs.
+// The rules for faults are the same for both sources, and in both controllers but for what a stop
+// does to the count of dry seconds. So most of these tests try all four pairs.
 import ./firmware { Board }
 import ./helpers { flicker }
 import ./replacement
@@ -41,11 +41,26 @@ test "29 dry seconds aren't a fault, and a second of flow restarts the count" {
     == "unsettled 3s, {line.name} 1m1s"
 }
 
-test "a cut restarts the count of dry seconds" {
+test "a cut restarts the old controller's count of dry seconds, and only hides one from the new" {
   (version, line) = (each(Version.all), each(Line.all))
   timeline = version.play("{line.needed}; {line.name} line dry; wait 32s; {flicker}; wait 1h")
   expect timeline.starts_with("unsettled 3s, {line.name} 29s, no_power 1s")
-  expect timeline.contains("{line.name} 30s, no_flow 1s")
+  expect timeline.contains("{line.name} {if version == :older { 30 } else { 2 }}s, no_flow 1s")
+}
+
+test "flow that a cut hides doesn't restart the new controller's count" {
+  line = each(Line.all)
+  hidden = "{line.name} line primed; {flicker}; {line.name} line dry"
+  expect Version.newer.play("{line.needed}; {line.name} line dry; wait 24s; {hidden}; wait 1h")
+    .contains("21s, no_power 1s, unsettled 3s, resting 2m57s, {line.name} 10s, no_flow 1s")
+}
+
+test "nor does flow from the other source, or a new fill" {
+  between =
+    each("underground empty; wait 10m; underground not empty", "roof full; wait 10m; roof not full")
+  timeline = Version.newer.play("roof low; underground line dry; wait 16s; {between}; wait 1h")
+  expect timeline.starts_with("unsettled 3s, underground 20s")
+  expect timeline.contains("underground 10s, no_flow 1s")
 }
 
 test "a fault outlasts a cut, until it's reset" {

@@ -47,29 +47,34 @@ pub spec fn may_start(seconds: [Second]) -> Bool {
   rest_taken(seconds) >= required_rest(seconds) and unsteady_seconds_left(seconds) <= 0
 }
 
-// For how many seconds in a row the panel has said that the pump ran and no water moved.
-pub spec fn dry_seconds(seconds: [Second]) -> Int {
-  claim result >= 0
-
-  some(:powered(panel, _)) = seconds.last() else return 0
-  earlier = seconds[..seconds.size - 1]
-  if pump(earlier) is none or panel.has_flow { 0 } else { dry_seconds(earlier) + 1 }
-}
-
-// Whether the source has been pumped dry for 30 seconds, with no reset since.
-pub spec fn has_fault(seconds: [Second], source: Source) -> Bool {
-  last = seconds.last() else return false
-  earlier = seconds[..seconds.size - 1]
-  if pump(earlier) == source and dry_seconds(seconds) >= 30 { return true }
-  if last is :powered(panel, _) and panel.reset_pressed { return false }
-  has_fault(earlier, source)
-}
-
 // Whether the latest second showed water moving from that source. It shows nothing unless it has
 // power, and the source was pumped in the second before.
 spec fn flow_seen(seconds: [Second], source: Source) -> Bool? {
   some(:powered(panel, _)) = seconds.last() else return none
   if pump(seconds[..seconds.size - 1]) == source { panel.has_flow } else { none }
+}
+
+// The dry seconds that have been seen since the source last gave water or got a fault.
+pub spec fn dry_seconds(seconds: [Second], source: Source) -> Int {
+  claim result >= 0
+
+  if seconds.size == 0 or gets_fault(seconds, source) { return 0 }
+  so_far = dry_seconds(seconds[..seconds.size - 1], source)
+  has_flow = flow_seen(seconds, source) else return so_far
+  if has_flow { 0 } else { so_far + 1 }
+}
+
+// Whether the latest second showed the source's 30th dry one.
+spec fn gets_fault(seconds: [Second], source: Source) -> Bool {
+  flow_seen(seconds, source) == false and dry_seconds(seconds[..seconds.size - 1], source) == 29
+}
+
+// Whether the source has been pumped dry for 30 seconds, with no reset since.
+pub spec fn has_fault(seconds: [Second], source: Source) -> Bool {
+  last = seconds.last() else return false
+  if gets_fault(seconds, source) { return true }
+  if last is :powered(panel, _) and panel.reset_pressed { return false }
+  has_fault(seconds[..seconds.size - 1], source)
 }
 
 // How long the source has been seen to run dry, since it last gave water or someone pressed reset.
@@ -140,7 +145,7 @@ pub spec fn bears_out(seconds: [Second], reason: Reason) -> Bool {
     :mains_wait => unsteady_seconds_left(earlier) > 0
     :source_empty => (pump(earlier) == :underground and switches.underground_empty)
       or (pump(earlier) == :borewell and switches.borewell_empty)
-    :no_flow => dry_seconds(seconds) == 30
+    :no_flow => gets_fault(seconds, :underground) or gets_fault(seconds, :borewell)
     :run_limit => pump(earlier) is not none and pumped_in_fill(earlier) == 2400
     :changeover => pump(earlier) == :borewell and can_use(seconds, :underground)
   }

@@ -143,11 +143,11 @@ test "it waits for 2 minutes of unbroken power" {
 type Breach = no_power | empty_or_full | fault_ignored | short_rest | needless_borewell
 
 // Judges a pump's timeline by the spec's rules, from the outside. The controller's claims don't
-// cover its wiring, and this does.
-fn breaches(history: History, stretches: [Stretch]) -> Set<Breach> {
+// cover its wiring, and this does. The old controller's rule is to forget dry seconds at a stop.
+fn breaches(history: History, stretches: [Stretch], forgets_dry: Bool = false) -> Set<Breach> {
   pumps = helpers.pump_by_second(stretches)
-  var found = Set<Breach>(), faults = Set<Source>()
-  var now = 0, ran = 0, rested = 0, dry = 0
+  var found = Set<Breach>(), faults = Set<Source>(), dry = Map<Source, Int>()
+  var now = 0, ran = 0, rested = 0
   for span in Firmware.filter(history.spans) {
     for _ in 0..span.seconds {
       previous = if now > 0 { pumps[now - 1] } else { none }
@@ -155,8 +155,16 @@ fn breaches(history: History, stretches: [Stretch]) -> Set<Breach> {
       if has_power and span.inputs.reset_pressed { faults = Set() }
       is_dry = (previous == :underground and span.inputs.underground_line_dry)
         or (previous == :borewell and span.inputs.borewell_line_dry)
-      dry = if has_power and is_dry { dry + 1 } else { 0 }
-      if dry >= 30 and previous is some(source) { _ = faults.add(source) }
+      if has_power and previous is some(source) {
+        edit count = dry.get_or_insert(source, 0)
+        count = if is_dry { count + 1 } else { 0 }
+        if count == 30 {
+          _ = faults.add(source)
+          count = 0
+        }
+      } else if forgets_dry {
+        dry.clear()
+      }
 
       if pumps[now] is some(source) {
         if previous != source {
@@ -198,7 +206,7 @@ test "it keeps the rules through generated histories" (flips: List<(Signal, Paus
 
 fn old_breaches(history: History) -> Set<Breach> {
   var board = firmware.Board.new()
-  breaches(history, board.play(history.spans))
+  breaches(history, board.play(history.spans), forgets_dry: true)
 }
 
 test "the old controller only breaks the rules on rests and the borewell" (
