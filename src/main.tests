@@ -306,3 +306,11 @@ test "each source keeps its own dry seconds while the other runs" with scenarios
     """
   expect_replay(steps, expected)
 }
+
+test "a mistyped length is refused before anything is played" {
+  expect notation.parse("wait 9999999d") fails notation.BadLine { number: 1, problem: :too_long }
+}
+
+test "so is a mistyped number of days" {
+  expect cli.parse<Command>("rooftop", ["simulate", "--days", "100000"]) fails cli.Error { .. }
+}
