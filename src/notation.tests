@@ -76,3 +76,28 @@ test "a history is refused just when one of its changes would be lost" (
     expect parse(text) == History.from_steps(steps)
   }
 }
+
+// These often add up to the limit, or to a second either side of it.
+table Length   | seconds: Int {
+  second       | 1
+  almost_third | 1220 * 86_400 - 1
+  third        | 1220 * 86_400
+  longest      | Int.max_value()
+}
+
+test "a history is refused at the first line that takes it over 3660 days" (lengths: List<Length>) {
+  var text = "", left = 3660 * 86_400, first_over: Int? = none
+  for at, length in lengths {
+    text.add("# a comment\nwait {format_seconds(length.seconds)}\n")
+    if first_over is none {
+      left -= length.seconds
+      if left < 0 { first_over = 2 * at + 2 }
+    }
+
+    if first_over is some(line) {
+      expect parse(text) fails BadLine { number: line, problem: :too_long }
+    } else {
+      expect parse(text).seconds() == 3660 * 86_400 - left
+    }
+  }
+}

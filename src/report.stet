@@ -7,6 +7,9 @@ import ./reducer
 import ./shadow { Action, Actions, Phase }
 
 pub fn write(history: History) -> Text {
+  // Every second is played, so no command may bring more than 3660 days.
+  proved require history.seconds() <= 3660 * 86_400
+
   phases = shadow.compare(history)
   timelines(history, phases) + disagreements(history, phases)
 }
