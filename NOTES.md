@@ -5,8 +5,6 @@
   One that chatters evenly keeps its last reading, and after a cut it keeps both pumps off.
 - **Must a reduced history have the disagreement's real cause?** It only has to end the same way.
   So it may lean on a power cut, though the two would have disagreed without one.
-- **Should `replay` limit a history's length?** It doesn't. It plays every second, so a century of
-  waiting takes about a minute, and it accepts waits that would never finish.
 - **Do the spec's rules bind the old controller too?** They're taken as the replacement's. The old
   one breaks rules 3 and 4, in the parts that are being replaced.
 - **Does "reads" mean before or after the filter?** After. So the pump runs on for the 8 seconds that

@@ -32,7 +32,7 @@ The last of those prints this, in part. U is the underground tank and B is the b
           power on
           wait 4s
 
-A simulated year takes about 15 seconds.
+A simulated year takes about 20 seconds. `--days` can be at most 3660.
 
 ## Replaying a history
 `replay` reads a reduced history, or one of your own, from standard input.
@@ -40,7 +40,8 @@ A simulated year takes about 15 seconds.
     printf 'roof low\nwait 20m\npower off\nwait 5s\npower on\nwait 15m\n' | tmp/main replay
 
 Each line is a wait, such as `wait 1h30m`, or one of these changes. A `#` begins a comment.
-Only a wait takes time, so put one between `power off` and `power on`.
+Only a wait takes time, so put one between `power off` and `power on`. The waits can add up to 3660
+days at most. A longer history is refused, at the first line that takes it over that limit.
 
 | At the start, and to change back | Change |
 |-|-|
@@ -85,14 +86,15 @@ fails. They're judged by a record of its inputs and its pump (src/past.stet), an
 - During a fill, a rested pump with steady power and a usable source starts, and runs on until one
   of the rules above stops it.
 
-Two more things are proved:
+Three more things are proved:
+- Neither command plays a history of more than 3660 days.
 - Each reason that the new controller gives for being off is true.
 - Lining up the two timelines keeps what each pump does in every second. A second counts as a
   disagreement exactly when only one pump runs, or the two run from different sources.
 
 The proofs begin with what the C code hands over, and end before the report is written. They don't
 rule out a panic. That the C code answers for as many seconds as it was given is checked on every
-comparison.
+comparison, and that it looks no further ahead than a simulation asked, on every preview.
 
 ## What's only tested
 - All of the C code: the old controller, the filter, and the wiring in src/firmware.c, through which
@@ -106,4 +108,5 @@ comparison.
   still exist, and a history may reach the same ending by another cause than the real one.
 - That twice the days or the noise take about twice the work, even with a stuck switch or a fault
   that nobody resets.
+- That exactly 3660 days are allowed, and which line a longer history is refused at.
 - The simulated house, reading and writing histories, the chart, the options and the exit codes.

@@ -23,4 +23,5 @@ pub port Firmware {
 
   // Returns the first stretch that playing this span would give, and leaves the board as it is.
   Board.preview(self, span: Span) readonly -> Stretch
+    guarded claim result.seconds <= span.seconds
 }

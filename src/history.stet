@@ -1,6 +1,9 @@
 // A history is all that happens to a controller, from the moment that it's first switched on.
 import ./inputs { Inputs, Signal }
 
+// The longest history that the command accepts, whether it's read or simulated.
+pub const max_days = 3660
+
 pub type Seconds = Int where it >= 1
 
 // A time during which no input changes.
@@ -13,6 +16,10 @@ pub type History {
   pub readonly spans: List<Span> = [],
   starts: List<Int> = [],  // the second in which each span begins
 }
+  claim @starts.size == @spans.size
+  claim every at, start in @starts { start == length(@spans[..at]) }
+
+pub spec fn length(spans: [Span]) -> Int { spans.sum(span => span.seconds) }
 
 pub fn History.new() -> History { History {} }
 
@@ -27,8 +34,12 @@ pub fn History.add(edit self, span: Span) {
 
 // Every signal starts out false. A change that no wait follows lasts no time, so it's left out.
 pub fn History.from_steps(steps: [Step]) -> History {
+  claim length(result.spans) == waited(steps)
+
   var history = History(), current = Inputs {}
-  for step in steps {
+  for at, step in steps {
+    invariant length(history.spans) == waited(steps[..at])
+
     match step {
       :set(signal, value) => current.signal(signal) = value
       :wait(seconds) => history.add(Span { inputs: current, seconds })
@@ -36,6 +47,10 @@ pub fn History.from_steps(steps: [Step]) -> History {
   }
 
   history
+}
+
+pub spec fn waited(steps: [Step]) -> Int {
+  steps.sum(step => if step is :wait(seconds) { seconds } else { 0 })
 }
 
 // Returns the fewest steps that give this history.
@@ -55,6 +70,8 @@ pub fn History.steps(self) -> List<Step> {
 }
 
 pub fn History.seconds(self) -> Int {
+  claim result == length(@spans)
+
   last = @spans.last() else return 0
   @starts[@spans.size - 1] + last.seconds
 }

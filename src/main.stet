@@ -1,6 +1,6 @@
 import cli
 import io
-import ./history { History }
+import ./history { History, max_days }
 import ./notation
 import ./report
 import ./simulation { DayCount }
@@ -25,8 +25,14 @@ fn history_for(command: Command) -> History {
   }
 }
 
+// A message on DayCount wouldn't be shown for a number that's too large for an Int.
+fn report_usage(e: cli.Error) -> u8 {
+  if e.reason != :invalid or e.name.unquoted() != "--days" { return cli.report(e) }
+  cli.report(cli.invalid("rooftop", "--days: has to be at least 1, and at most {max_days}"))
+}
+
 fn main() -> u8 {
-  command = cli.read<Command>("rooftop") catch e { return cli.report(e) }
+  command = cli.read<Command>("rooftop") catch e { return report_usage(e) }
   history = history_for(command) catch e {
     return match e {
       notation.BadLine(line) => io.report(1, "rooftop: line {line.number}: {line.problem.message}")

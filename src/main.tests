@@ -307,10 +307,22 @@ test "each source keeps its own dry seconds while the other runs" with scenarios
   expect_replay(steps, expected)
 }
 
-test "a mistyped length is refused before anything is played" {
-  expect notation.parse("wait 9999999d") fails notation.BadLine { number: 1, problem: :too_long }
+test "a mistyped length is refused before anything is played" with scenarios {
+  (input, line) =
+    each(("wait 9999999d\n", 1), ("wait 3660d\nroof low\nwait 1s\nwait 9999999d\n", 3))
+  stderr = "rooftop: line {line}: this wait takes the history over the limit of 3660 days\n"
+  with_tool(() => {
+    expect run_command("replay", input: input) == CommandResult { exit_code: 1, stderr }
+  })
 }
 
-test "so is a mistyped number of days" {
-  expect cli.parse<Command>("rooftop", ["simulate", "--days", "100000"]) fails cli.Error { .. }
+test "so is a mistyped number of days" with scenarios {
+  days = each("3661", "100000", "99999999999999999999")
+  stderr = "rooftop: --days: has to be at least 1, and at most 3660 (see --help)\n"
+  with_tool(() => {
+    expect run_command("simulate --days {days}") == CommandResult { exit_code: 2, stderr }
+  })
 }
+
+expect cli.parse<Command>("rooftop", ["simulate", "--days", "3660"])
+  == :simulate(Simulate { days: 3660 })

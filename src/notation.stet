@@ -1,12 +1,13 @@
 // Histories as text, with a step on each line, such as "roof low" or "wait 2m30s".
 import time
-import ./history { History, Seconds, Step }
+import ./days { day_seconds }
+import ./history { History, Seconds, Step, max_days }
 import ./inputs { Inputs, Signal }
 
 pub table Problem | message: LogLine {
   unknown_step    | "expected a step, such as \"roof low\", \"power off\" or \"wait 5m\""
   bad_wait        | "a wait is a whole number of seconds, at least one, such as 45s or 1h30m"
-  too_long        | "the history is too long to count its seconds"
+  too_long        | "this wait takes the history over the limit of {max_days} days"
   no_time         | "this change would last no time, so put a wait after it"
 }
 
@@ -34,6 +35,8 @@ fn format_step(step: Step) -> Text {
 
 // Ignores indentation, blank lines and anything after a #.
 pub fn parse(text: Str) -> History {
+  claim if succeeds { history.length(result.spans) <= max_days * day_seconds }
+
   var steps = List<Step>(), total_seconds = 0, number = 0
   var inputs = Inputs {}, changed_on = Map<Signal, Int>()  // the line of each change since a wait
   for index, line in text.lines() {
@@ -43,8 +46,8 @@ pub fn parse(text: Str) -> History {
     step = parse_step(words) catch problem { fail BadLine { number, problem } }
     match step {
       :wait(seconds) => {
-        total_seconds = total_seconds.checked_add(seconds)
-          else fail BadLine { number, problem: :too_long }
+        total_seconds += seconds
+        if total_seconds > max_days * day_seconds { fail BadLine { number, problem: :too_long } }
         changed_on.clear()
       }
       :set(signal, value) => if inputs.signal(signal) != value {
@@ -65,9 +68,7 @@ pub fn parse(text: Str) -> History {
 }
 
 fn parse_step(words: Str) -> Step {
-  if words.strip_prefix("wait ") is some(length) {
-    return :wait(parse_seconds(length.trim()) else fail Problem.bad_wait)
-  }
+  if words.strip_prefix("wait ") is some(length) { return :wait(parse_seconds(length.trim())) }
 
   for signal in Signal.all {
     if words == signal.when_set { return :set(signal, true) }
@@ -77,18 +78,20 @@ fn parse_step(words: Str) -> Step {
   fail Problem.unknown_step
 }
 
-fn parse_seconds(text: Str) -> Seconds? {
-  duration = time.parse_duration(text) else return parse_long_seconds(text)
-  if duration.round_down(1s) != duration { return none }
-  Seconds.of(duration.seconds())
+fn parse_seconds(text: Str) -> Seconds {
+  duration = time.parse_duration(text)
+    else fail if has_form_of_length(text) { Problem.too_long } else { Problem.bad_wait }
+  if duration.round_down(1s) != duration { fail Problem.bad_wait }
+  Seconds.of(duration.seconds()) else fail Problem.bad_wait
 }
 
-// A Duration stops at about 36,000 years, but waits that are joined can pass that. So this reads
-// any length, in just the form that format_seconds writes.
-fn parse_long_seconds(text: Str) -> Seconds? {
-  (digits, some(rest)) = text.cut('h') else return none
-  hours = try digits.to_int()
-  extra = if rest.is_empty() { 0s } else { try time.parse_duration(rest) }
-  seconds = try Seconds.of(try (try hours.checked_mul(3600)).checked_add(extra.seconds()))
-  if format_seconds(seconds) == text { seconds } else { none }
+// A Duration stops at about 36,000 years, and a longer one is refused like nonsense. Putting 1 for
+// each number tells the two apart.
+fn has_form_of_length(text: Str) -> Bool {
+  var form = List<u8>()
+  for part in text.bytes.chunks_by(byte => byte.is_digit()) {
+    if part[0].is_digit() { form.push('1') } else { form.extend(part) }
+  }
+
+  time.parse_duration(form.utf8_lossy()) is some(duration) and duration > 0s
 }

@@ -17,22 +17,36 @@ expect parse("reset pressed\nroof low\nreset released\nwait 1s") fails BadLine {
 }
 
 test "a wait is a positive, whole number of seconds" {
-  length = each("0s", "-5s", "1.5s", "200ms", "5", "soon", "99999999999999999999h")
+  length = each("0s", "-5s", "1.5s", "200ms", "5", "soon")
   expect parse("wait {length}") fails BadLine { number: 1, problem: :bad_wait }
 }
 
-test "a wait that's too long for a Duration still reads back" {
+test "a wait over the limit is too long, however many digits it has" {
+  length = each(
+    "3660d1s",
+    "9999999d",
+    "99999999d",
+    "99999999 days",
+    "1000000000h1.5s",
+    "2562047788015215h31m",
+    "99999999999999999999h",
+  )
+  expect parse("wait {length}") fails BadLine { number: 1, problem: :too_long }
+}
+
+test "so is a written wait that's too long for a Duration" {
   seconds = each(1_870_269_547 + 268 * 4_294_967_295, 3_600_000_000_000, Int.max_value())
   written = History.from_steps([:set(:power_cut, true), :wait(seconds)])
-  expect parse(lines(written).join("\n")) == written
+  expect parse(lines(written).join("\n")) fails BadLine { number: 2, problem: :too_long }
 }
 
-test "a long wait has to be well formed, and short enough to count" {
-  length = each("1000000000h-5s", "1000000000h1.5s", "-1000000000h", "2562047788015215h31m")
+test "a long wait has to be well formed" {
+  length = each("1000000000h-5s", "1000000h1.5s", "-1000000000h", "99999999999999999999")
   expect parse("wait {length}") fails BadLine { number: 1, problem: :bad_wait }
 }
 
-expect parse("wait 2562047788015215h\nwait 1h") fails BadLine { number: 2, problem: :too_long }
+expect parse("wait 3660d").seconds() == 3660 * 86_400
+expect parse("wait 2562047788015215h\nwait 1h") fails BadLine { number: 1, problem: :too_long }
 
 test "a history reads back as it was written" (changes: List<(Signal, Bool, u32)>) {
   var steps = List<Step>()
@@ -42,7 +56,13 @@ test "a history reads back as it was written" (changes: List<(Signal, Bool, u32)
   }
 
   written = History.from_steps(steps)
-  expect parse(lines(written).join("\n")) == written
+  if written.seconds() <= 3660 * 86_400 {
+    expect parse(lines(written).join("\n")) == written
+  } else {
+    expect parse(lines(written).join("\n")) fails BadLine { problem: :too_long, .. }
+    allowed = written.between(0, 3660 * 86_400)
+    expect parse(lines(allowed).join("\n")) == allowed
+  }
 }
 
 // The inputs during the first wait from that step on, or none if there's no wait.

@@ -1,17 +1,17 @@
 // Lets the old controller run the house, and records its inputs for the replacement to shadow.
 import ./days
 import ./firmware { Board }
-import ./history { History, Span }
+import ./history { History, Span, max_days }
 import ./house { House }
 
-pub type DayCount = Int
-  where 1 <= it <= Int.max_value() / days.day_seconds,
-    "has to be at least 1, and few enough to count in seconds"
+pub type DayCount = Int where 1 <= it <= max_days
 
 // This only affects speed: it trades calls to C against previews that are cut short.
 const preview_seconds = 300
 
 pub fn record(seed: Int, day_count: DayCount) -> History {
+  claim result.seconds() == day_count * days.day_seconds
+
   end = day_count * days.day_seconds
   var house = House(seed), board = Board.new(), history = History()
   while history.seconds() < end {

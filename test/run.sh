@@ -1,6 +1,6 @@
 #!/bin/sh
 # Simulates a month with the built program, $PROGRAM, and replays every history that it prints.
-# Then checks its default options and its exit codes.
+# Then checks its default options, its longest history and its exit codes.
 set -e
 
 fail() {
@@ -29,6 +29,9 @@ done
 "$PROGRAM" simulate > default
 "$PROGRAM" simulate --days 3 --seed 1 | diff default -
 
+echo 'wait 3660d' | "$PROGRAM" replay > longest
+[ "$(grep -c '^Day ' longest)" = 3660 ] || fail "expected all of the longest history"
+
 # Takes the exit code and the message that a replay of standard input should end with.
 expect_failure() {
   code=0
@@ -37,7 +40,7 @@ expect_failure() {
 }
 
 printf 'roof \377\n' | expect_failure 1 'line 1: expected a step'
-yes 'wait 300000000h' | head -n 8600000 | expect_failure 1 'too long to count its seconds'
+yes 'wait 300000000h' | head -n 8600000 | expect_failure 1 'line 1: .* limit of 3660 days'
 expect_failure 2 'standard input' < .
 if [ -c /dev/full ]; then
   echo 'wait 1s' | expect_failure 3 'the output is incomplete' > /dev/full
