@@ -1,21 +1,7 @@
 # Notes
 
 ## Open questions
-- **Should a switch that never settles be a fault?** It isn't, since the filter is kept as it was.
-  One that chatters evenly keeps its last reading, and after a cut it keeps both pumps off.
-- **Must a reduced history have the disagreement's real cause?** It only has to end the same way.
-  So it may lean on a power cut, though the two would have disagreed without one.
-- **Do the spec's rules bind the old controller too?** They're taken as the replacement's. The old
-  one breaks rules 3 and 4, in the parts that are being replaced.
-- **Does "reads" mean before or after the filter?** After. So the pump runs on for the 8 seconds that
-  the filter takes to believe a switch, and a stuck switch is believed.
-- **When can't the underground tank be used?** When it reads empty, or has a fault.
-- **Is the borewell "chosen" once for a run, or all through it?** All through it, which is the
-  stricter reading. The replacement stops it as soon as the underground tank can be used again.
-- **Does time without power count as rest?** No. The controller has no clock that runs through a
-  cut, so it can't tell a flicker from an hour.
-- **Whose pump moves the water?** The old controller's, since the replacement is its shadow. Both see
-  the same switches, so the replacement's timeline is what it would have ordered.
+None.
 
 ## Rules that must always hold
 1. The pump never runs while its source reads empty or the roof tank reads full.
@@ -28,6 +14,21 @@
 8. A power cut never gives back a fill's pumping time, or a dry second that was counted.
 
 ## Other rules
+- The pump's rules bind only the replacement. The old controller breaks rules 3, 4 and 8, in the
+  parts that are being replaced.
+- "Reads" means after the filter. So the pump runs on for the 8 seconds that the filter takes to
+  believe a switch, and a stuck switch is believed.
+- A switch that never settles raises no fault. One that chatters evenly keeps its last reading, and
+  after a cut it keeps both pumps off.
+- The underground tank can't be used when it reads empty, or has a fault.
+- The borewell is "chosen" all through a run, so the replacement stops it as soon as the underground
+  tank can be used again.
+- Time without power doesn't count as rest, since the controller has no clock that runs through a
+  cut.
+- The old controller's pump moves the water. Both see the same switches, so the replacement's
+  timeline is what it would have ordered.
+- A reduced history only has to end as its disagreement did. So it may lean on a power cut, though
+  the two would have disagreed without one.
 - A disagreement begins whenever a pump starts or stops and the two then differ, in whether they run
   or in their source. It ends at the next start or stop. Being off for different reasons isn't one.
 - Disagreements that reduce to the same history are listed together, above one copy of it.

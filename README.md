@@ -67,6 +67,10 @@ minutes. Pumping for 30 seconds with no flow gives that source a fault, until re
 | Kept through a cut | Faults, and run time, which counts toward the next run | Faults, dry seconds, the rest that's owed, and a fill in progress with its pumping time |
 | When power returns | Starts at once if the roof reads low | Waits for 2 minutes of unbroken power |
 
+## Limits
+- A switch that never settles raises no fault, and after a cut it keeps both pumps off.
+- A reduced history ends as its disagreement did, but may get there by another cause.
+
 ## What's proved
 These hold in every second of the replacement's timeline, whatever it reads and whenever the power
 fails. They're judged by a record of its inputs and its pump (src/past.stet), and not by its memory.
@@ -105,7 +109,7 @@ comparison, and that it looks no further ahead than a simulation asked, on every
   them for itself, by comparing the two pumps second by second.
 - That in a reduced history's last second both controllers act as they did in the disagreement, and
   give the same reasons, and that no one step or second can be taken out. A shorter history may
-  still exist, and a history may reach the same ending by another cause than the real one.
+  still exist.
 - That twice the days or the noise take about twice the work, even with a stuck switch or a fault
   that nobody resets.
 - That exactly 3660 days are allowed, and which line a longer history is refused at.
