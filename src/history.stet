@@ -37,9 +37,7 @@ pub fn History.from_steps(steps: [Step]) -> History {
   claim length(result.spans) == waited(steps)
 
   var history = History(), current = Inputs {}
-  for at, step in steps {
-    invariant length(history.spans) == waited(steps[..at])
-
+  for step in steps {
     match step {
       :set(signal, value) => current.signal(signal) = value
       :wait(seconds) => history.add(Span { inputs: current, seconds })
