@@ -1,7 +1,9 @@
 # Notes
 
 ## Open questions
-None.
+- **May the reducer change, to be quicker on a cause that builds up over weeks?** It hasn't, since
+  other histories would be printed. A fill's 40 minutes can be such a cause: with both lines dry and
+  a reset and a cut every 8 hours, 14 days take about a minute to replay.
 
 ## Rules that must always hold
 1. The pump never runs while its source reads empty or the roof tank reads full.

@@ -70,6 +70,7 @@ minutes. Pumping for 30 seconds with no flow gives that source a fault, until re
 ## Limits
 - A switch that never settles raises no fault, and after a cut it keeps both pumps off.
 - A reduced history ends as its disagreement did, but may get there by another cause.
+- Reducing a disagreement whose cause built up over days or weeks can take minutes.
 
 ## What's proved
 These hold in every second of the replacement's timeline, whatever it reads and whenever the power
