@@ -95,7 +95,8 @@ test "a dry line gets its fault from the 30th second that's seen, however they'r
     if signal == :power_cut { steps.add("; wait 3m") }  // The rest needs power.
   }
 
-  stretches = play(helpers.history_of("{steps}; wait 1h"))
+  // Those steps may have ended the fill, so call for water again.
+  stretches = play(helpers.history_of("{steps}; wait 1s; roof low; wait 1h"))
   for source in Source.all {
     var seen = 0, faults = 0
     for at, stretch in stretches {
