@@ -112,6 +112,6 @@ comparison, and that it looks no further ahead than a simulation asked, on every
   give the same reasons, and that no one step or second can be taken out. A shorter history may
   still exist.
 - That twice the days or the noise take about twice the work, even with a stuck switch or a fault
-  that nobody resets.
+  that nobody resets. A cause that builds up over days can take far more.
 - That exactly 3660 days are allowed, and which line a longer history is refused at.
 - The simulated house, reading and writing histories, the chart, the options and the exit codes.
