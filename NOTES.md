@@ -1,9 +1,7 @@
 # Notes
 
 ## Open questions
-- **May the reducer change, to be quicker on a cause that builds up over weeks?** It hasn't, since
-  other histories would be printed. A fill's 40 minutes can be such a cause: with both lines dry and
-  a reset and a cut every 8 hours, 14 days take about a minute to replay.
+None.
 
 ## Rules that must always hold
 1. The pump never runs while its source reads empty or the roof tank reads full.
@@ -14,6 +12,10 @@
 6. Every disagreement is reported, with a history that really shows it.
 7. The replacement never pumps for more than 40 minutes in one fill, however often it's interrupted.
 8. A power cut never gives back a fill's pumping time, or a dry second that was counted.
+9. In a trial, each roof's water adds up to the millilitre: the start plus all that's lifted equals
+   what's served, spilled and left.
+10. Both houses of a trial get the same days, whatever either pump does.
+11. The replacement keeps every one of its rules in its own house too.
 
 ## Other rules
 - The pump's rules bind only the replacement. The old controller breaks rules 3, 4 and 8, in the
@@ -27,8 +29,9 @@
   tank can be used again.
 - Time without power doesn't count as rest, since the controller has no clock that runs through a
   cut.
-- The old controller's pump moves the water. Both see the same switches, so the replacement's
-  timeline is what it would have ordered.
+- In `simulate`, the old controller's pump moves the water. Both see the same switches, so the
+  replacement's timeline is what it would have ordered.
+- The way that histories are reduced may change, so long as each keeps README.md's promises.
 - A reduced history only has to end as its disagreement did. So it may lean on a power cut, though
   the two would have disagreed without one.
 - A disagreement begins whenever a pump starts or stops and the two then differ, in whether they run
@@ -51,3 +54,13 @@
 - Holding reset down doesn't keep a dry pump running. It stops after 30 seconds, and takes its rest.
 - A history has to end with a wait, unless it's empty, and can't undo a change before the next wait.
 - Only a whole day gets a chart. A column is 20 minutes, and shows the last source used in it.
+- A seed's days are drawn from the same random numbers as the old house's bounces. So a change to
+  the old pump would change the later days, for both houses alike. The replacement can't affect them.
+- In each second the floats move, the controller decides, the pump lifts, the roof spills what
+  doesn't fit, and only then do the taps draw, deliveries arrive and the borewell recharge.
+- A line is dry to its controller when its source holds less than a second's pumping. Whatever is
+  there is still lifted, so an emptied borewell gets a fault without any "pumping dry".
+- A diary has to end with a wait too, unless it's empty. A rate, a level or anything else that's
+  changed twice before a wait is refused at the first of those lines. A line that says what's already
+  so isn't a change.
+- A diary's numbers are plain digits, with no sign, point or commas.
