@@ -20,9 +20,32 @@ pub type Event =
   | reset
 
 // Times are in seconds from the first midnight. An episode may run on into the next day.
-pub data Episode { event: Event, start: Int, end: Int }
+data Episode { event: Event, start: Int, end: Int }
 
-pub fn plan(edit rng: Rng, midnight: Int) -> List<Episode> {
+pub type Calendar {
+  next_second: Int = 0,
+  episodes: List<Episode> = [],
+  pub readonly events: List<Event> = [],  // those of the episodes that are going on now
+}
+
+pub fn Calendar.new() -> Calendar { Calendar {} }
+
+// Each day is planned in its first second.
+pub fn Calendar.begin_second(edit self, edit rng: Rng) {
+  now = @next_second
+  @next_second += 1
+  if now % day_seconds == 0 {
+    @episodes.retain(episode => episode.end > now)
+    @episodes.append(plan(edit rng, now))
+  }
+
+  @events.clear()
+  for episode in @episodes {
+    if episode.start <= now < episode.end { @events.push(episode.event) }
+  }
+}
+
+fn plan(edit rng: Rng, midnight: Int) -> List<Episode> {
   var day = List<Episode>()
   plan_water(edit rng, edit day)
   plan_power(edit rng, edit day)

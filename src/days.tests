@@ -14,3 +14,12 @@ test "two months bring every kind of trouble" {
   expect Source.all.all(source => events.has(:airlock(source)))
   expect level_switches.all(switch => events.has(:stuck(switch)) and events.has(:noisy(switch)))
 }
+
+test "a cut runs on through midnight" {
+  cut = Episode { event: :power_cut, start: day_seconds - 60, end: day_seconds + 60 }
+  var calendar = Calendar { next_second: cut.start, episodes: [cut] }, rng = random.new(1)
+  for now in cut.start..=cut.end {
+    calendar.begin_second(edit rng)
+    expect calendar.events.has(:power_cut) == (now < cut.end)
+  }
+}

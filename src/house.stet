@@ -1,6 +1,6 @@
 // The tanks, pipes and float switches, a second at a time. Water is in millilitres.
 import random { Rng }
-import ./days { Episode, Event }
+import ./days { Event }
 import ./inputs { Inputs, Signal, Switches }
 import ./timeline { Source }
 
@@ -41,10 +41,6 @@ fn Float.sense(edit self, switch: Signal, tank: Tank, events: [Event], edit rng:
 }
 
 pub type House {
-  rng: Rng,
-  now: Int = 0,
-  episodes: List<Episode> = [],
-  events: List<Event> = [],  // those of the episodes that are going on now
   roof: Tank = Tank { capacity: 1_000_000, water: 600_000 },
   underground: Tank = Tank { capacity: 4_000_000, water: 1_200_000 },
   borewell: Tank = Tank { capacity: 700_000, water: 700_000 },
@@ -52,24 +48,13 @@ pub type House {
   roof_full: Float = Float { drops_at: 900_000, lifts_at: 950_000, is_up: false },
   underground_low: Float = Float { drops_at: 200_000, lifts_at: 300_000, is_up: true },
   borewell_low: Float = Float { drops_at: 100_000, lifts_at: 300_000, is_up: true },
-  pub readonly inputs: Inputs = Inputs {},  // in this second
 }
 
-pub fn House.new(seed: Int) -> House {
-  var house = House { rng: random.new(seed) }
-  house.begin_second()
-  house
-}
+pub fn House.new() -> House { House {} }
 
-// Spends this second with the pump drawing from that source, or off.
-pub fn House.advance(edit self, pump: Source?) {
-  @move_water(pump)
-  @now += 1
-  @begin_second()
-}
-
-fn House.move_water(edit self, pump: Source?) {
-  if pump is some(source) and not @events.has(:airlock(source)) {
+// Spends a second with the pump drawing from that source, or off.
+pub fn House.move_water(edit self, events: [Event], pump: Source?) {
+  if pump is some(source) and not events.has(:airlock(source)) {
     lifted = match source {
       :underground => @underground.draw(underground_pump_rate)
       :borewell => @borewell.draw(borewell_pump_rate)
@@ -79,40 +64,30 @@ fn House.move_water(edit self, pump: Source?) {
   }
 
   @borewell.pour(borewell_recharge_rate)
-  for event in @events {
+  for event in events {
     if event is :tap(rate) { _ = @roof.draw(rate) }
     if event is :delivery(rate) { @underground.pour(rate) }
   }
 }
 
-fn House.begin_second(edit self) {
-  now = @now
-  if now % days.day_seconds == 0 {
-    @episodes.retain(episode => episode.end > now)
-    @episodes.append(days.plan(edit @rng, now))
-  }
-
-  @events.clear()
-  for episode in @episodes {
-    if episode.start <= now < episode.end { @events.push(episode.event) }
-  }
-
-  @inputs = Inputs {
-    power_cut: @events.has(:power_cut),
+// Begins a second by moving the floats, and returns what a controller is given in it.
+pub fn House.sense(edit self, events: [Event], edit rng: Rng) -> Inputs {
+  Inputs {
+    power_cut: events.has(:power_cut),
     contacts: Switches {
-      roof_low: not @roof_low.sense(:roof_low, @roof, @events, edit @rng),
-      roof_full: @roof_full.sense(:roof_full, @roof, @events, edit @rng),
+      roof_low: not @roof_low.sense(:roof_low, @roof, events, edit rng),
+      roof_full: @roof_full.sense(:roof_full, @roof, events, edit rng),
       underground_empty: not @underground_low.sense(
         :underground_empty,
         @underground,
-        @events,
-        edit @rng,
+        events,
+        edit rng,
       ),
-      borewell_empty: not @borewell_low.sense(:borewell_empty, @borewell, @events, edit @rng),
+      borewell_empty: not @borewell_low.sense(:borewell_empty, @borewell, events, edit rng),
     },
     underground_line_dry: @underground.water < underground_pump_rate
-      or @events.has(:airlock(:underground)),
-    borewell_line_dry: @borewell.water < borewell_pump_rate or @events.has(:airlock(:borewell)),
-    reset_pressed: @events.has(:reset),
+      or events.has(:airlock(:underground)),
+    borewell_line_dry: @borewell.water < borewell_pump_rate or events.has(:airlock(:borewell)),
+    reset_pressed: events.has(:reset),
   }
 }
