@@ -1,3 +1,5 @@
+import ./firmware { Board }
+
 test "previews give the same history as asking the controller every second" {
   seed = each(1, 2)
   var calendar = Calendar(), house = House(), board = Board.new(), expected = History()
