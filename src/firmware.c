@@ -4,6 +4,7 @@
 #include "stet.h"
 
 #include <stdlib.h>
+#include <string.h>
 
 #include "filter.h"
 #include "pumpctl.h"
@@ -23,6 +24,15 @@ static Switches unpack_switches(uint8_t bits) {
   };
 }
 
+static void tick_filter(struct filter *filter, Inputs inputs) {
+  if (inputs.power_cut) *filter = (struct filter){0};
+  else filter_sample(filter, pack_switches(inputs.contacts));
+}
+
+static SwitchesOrNone readings_of(const struct filter *filter) {
+  return (SwitchesOrNone){filter_ready(filter), unpack_switches(filter->reading)};
+}
+
 static FilteredSpanList firmware_filter(SpanList spans) {
   FilteredSpanList filtered = {0};
   struct filter filter = {0};
@@ -30,18 +40,38 @@ static FilteredSpanList firmware_filter(SpanList spans) {
     Inputs inputs = spans.data[i].inputs;
     for (int64_t second = 0; second < spans.data[i].seconds; second++) {
       struct filter before = filter;
-      if (inputs.power_cut) filter = (struct filter){0};
-      else filter_sample(&filter, pack_switches(inputs.contacts));
+      tick_filter(&filter, inputs);
 
       if (second > 0 && filter.reading == before.reading && filter.known == before.known) {
         filtered.data[filtered.size - 1].seconds++;
       } else {
-        SwitchesOrNone readings = {filter_ready(&filter), unpack_switches(filter.reading)};
+        SwitchesOrNone readings = readings_of(&filter);
         stet_push(&filtered, (FilteredSpan){.inputs = inputs, .readings = readings, .seconds = 1});
       }
     }
   }
   return filtered;
+}
+
+struct Filter {
+  struct filter state;
+};
+
+static Filter *firmware_Filter_power_up(void) {
+  Filter *filter = calloc(1, sizeof *filter);
+  if (!filter) abort();
+  return filter;
+}
+
+static void firmware_free_Filter(Filter *self) { free(self); }
+
+static Sample firmware_Filter_sample(Filter *self, Inputs inputs) {
+  struct filter before = self->state;
+  tick_filter(&self->state, inputs);
+  return (Sample){
+      .readings = readings_of(&self->state),
+      .is_steady = memcmp(&before, &self->state, sizeof before) == 0,
+  };
 }
 
 struct Board {

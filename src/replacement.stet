@@ -1,7 +1,8 @@
 // Wires the new controller to the old filter, as firmware.c wires up the old controller.
 import ./controller { Controller, Panel }
-import ./firmware { FilteredSpan, Firmware }
+import ./firmware { Filter, FilteredSpan, Firmware }
 import ./history { History }
+import ./inputs { Inputs }
 import ./past { Second }
 import ./timeline { Source, Status, Stretch, repeated, status_by_second }
 
@@ -38,6 +39,31 @@ fn add_second(edit stretches: List<Stretch>, status: Status) {
   } else {
     stretches.push(Stretch { status, seconds: 1 })
   }
+}
+
+// The new controller behind a filter of its own, for a house whose switches depend on its pump.
+pub type Replacement {
+  controller: Controller = Controller(),
+  filter: Filter,
+  steady: FilteredSpan? = none,  // the latest second, if it left the filter steady
+}
+
+pub fn Replacement.new() -> Replacement { Replacement { filter: Filter.power_up() } }
+
+// Returns what the pump does in this second.
+pub fn Replacement.tick(edit self, inputs: Inputs) -> Status {
+  span = @filter_second(inputs)
+  tick(edit @controller, span)
+}
+
+// A call to C is slow, so it's skipped when it would change nothing.
+fn Replacement.filter_second(edit self, inputs: Inputs) -> FilteredSpan {
+  if @steady is some(span) and span.inputs == inputs { return span }
+
+  sample = @filter.sample(inputs)
+  span = FilteredSpan { inputs, readings: sample.readings, seconds: 1 }
+  @steady = if sample.is_steady { span } else { none }
+  span
 }
 
 fn tick(edit controller: Controller, span: FilteredSpan) -> Status {

@@ -231,3 +231,20 @@ test "it leaves the borewell when a tanker comes, and the old controller doesn't
   // Its 10-minute rest is also too short for the 40 minutes that it runs.
   expect old_breaches(history).keys() == [:needless_borewell, :short_rest]
 }
+
+fn expect_same_by_second(whole: History) {
+  var live = Replacement()
+  expect whole.spans.flat_map(span => List.filled_by(span.seconds, _ => live.tick(span.inputs)))
+    == play(whole).flat_map(stretch => List.filled(stretch.seconds, stretch.status))
+}
+
+test "a second at a time, it does what it does with a whole history" (
+  flips: List<(Signal, Pause)>,
+) {
+  expect_same_by_second(helpers.flipping(flips))
+}
+
+test "a second at a time, its filter still gets over a glitch that changed no reading" {
+  glitch = "roof low; wait {each(1..8)}s; roof not low; wait {each(1..10)}s"
+  expect_same_by_second(helpers.history_of("wait 1m; {glitch}; roof low; wait 1m"))
+}
