@@ -11,8 +11,12 @@ const bounce_seconds = 6
 
 data Tank { capacity: Int, water: Int }
 
-// What doesn't fit overflows.
-fn Tank.pour(edit self, amount: Int) { @water = min(@water + amount, @capacity) }
+// Returns what didn't fit, and so overflowed.
+fn Tank.pour(edit self, amount: Int) -> Int {
+  kept = min(amount, @capacity - @water)
+  @water += kept
+  amount - kept
+}
 
 // Returns what there was to draw.
 fn Tank.draw(edit self, wanted: Int) -> Int {
@@ -52,22 +56,34 @@ pub type House {
 
 pub fn House.new() -> House { House {} }
 
+pub fn House.roof_water(self) -> Int { @roof.water }
+
+// The water that reached and left the roof in one second, and what the taps wanted of it.
+pub data Flow { lifted: Int = 0, spilled: Int = 0, wanted: Int = 0, served: Int = 0 }
+
 // Spends a second with the pump drawing from that source, or off.
-pub fn House.move_water(edit self, events: [Event], pump: Source?) {
+pub fn House.move_water(edit self, events: [Event], pump: Source?) -> Flow {
+  var flow = Flow {}
   if pump is some(source) and not events.has(:airlock(source)) {
-    lifted = match source {
+    flow.lifted = match source {
       :underground => @underground.draw(underground_pump_rate)
       :borewell => @borewell.draw(borewell_pump_rate)
     }
 
-    @roof.pour(lifted)
+    flow.spilled = @roof.pour(flow.lifted)
   }
 
-  @borewell.pour(borewell_recharge_rate)
+  _ = @borewell.pour(borewell_recharge_rate)
   for event in events {
-    if event is :tap(rate) { _ = @roof.draw(rate) }
-    if event is :delivery(rate) { @underground.pour(rate) }
+    if event is :tap(rate) {
+      flow.wanted += rate
+      flow.served += @roof.draw(rate)
+    }
+
+    if event is :delivery(rate) { _ = @underground.pour(rate) }
   }
+
+  flow
 }
 
 // Begins a second by moving the floats, and returns what a controller is given in it.

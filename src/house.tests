@@ -3,7 +3,7 @@ fn House.spend(edit self, minutes: Int, pump: Source?, events: [Event] = []) -> 
   var rng = random.new(1)
   for _ in 0..minutes * 60 {
     _ = @sense(events, edit rng)
-    @move_water(events, pump)
+    _ = @move_water(events, pump)
   }
 
   @sense(events, edit rng)

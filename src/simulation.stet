@@ -15,7 +15,7 @@ pub fn record(seed: Int, day_count: DayCount) -> History {
   for _ in 0..day_count * days.day_seconds {
     calendar.begin_second(edit rng)
     inputs = house.sense(calendar.events, edit rng)
-    house.move_water(calendar.events, incumbent.tick(inputs).source())
+    _ = house.move_water(calendar.events, incumbent.tick(inputs).source())
     history.add(Span { inputs, seconds: 1 })
   }
 

@@ -8,7 +8,7 @@ test "previews give the same history as asking the controller every second" {
     calendar.begin_second(edit rng)
     span = Span { inputs: house.sense(calendar.events, edit rng), seconds: 1 }
     expected.add(span)
-    house.move_water(calendar.events, board.play([span])[0].status.source())
+    _ = house.move_water(calendar.events, board.play([span])[0].status.source())
   }
 
   expect record(seed, 1) == expected

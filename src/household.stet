@@ -1,0 +1,71 @@
+// A house that one controller runs, and the account of how that goes.
+import random { Rng }
+import ./days { Event, day_seconds }
+import ./house { Flow, House }
+import ./inputs { Inputs }
+import ./timeline { Source, Status }
+
+// Water is in millilitres.
+pub data Tally {
+  at_start: Int,
+  from_underground: Int = 0,
+  from_borewell: Int = 0,
+  wanted: Int = 0,
+  served: Int = 0,
+  spilled: Int = 0,
+  at_end: Int,
+  pumped_seconds: Int = 0,
+  dry_seconds: Int = 0,
+  starts: Int = 0,
+  faults: Int = 0,
+  short_seconds: List<Int> = [],  // at the taps, on each day that has begun
+}
+
+pub type Household {
+  house: House,
+  now: Int = 0,
+  pump: Source? = none,  // in the last second
+  pub readonly tally: Tally,
+}
+
+pub fn Household.new(house: House) -> Household {
+  Household { house, tally: Tally { at_start: house.roof_water(), at_end: house.roof_water() } }
+}
+
+// The controller is given this second's inputs, and says what the pump does.
+pub fn Household.spend_second(
+  edit self,
+  events: [Event],
+  edit rng: Rng,
+  control: fn(Inputs) -> Status,
+) {
+  if @now % day_seconds == 0 { @tally.short_seconds.push(0) }
+  status = control(@house.sense(events, edit rng))
+  flow = @house.move_water(events, status.source())
+  @tally.count_pump(status, @pump, flow.lifted)
+  @tally.count_roof(flow, @house.roof_water())
+  @pump = status.source()
+  @now += 1
+}
+
+fn Tally.count_pump(edit self, status: Status, previous: Source?, lifted: Int) {
+  // Either controller gives this reason in the second that a source gets a fault, and only then.
+  if status == :off(:no_flow) { @faults += 1 }
+
+  source = status.source() else return
+  @pumped_seconds += 1
+  if previous != source { @starts += 1 }
+  if lifted == 0 { @dry_seconds += 1 }
+  match source {
+    :underground => @from_underground += lifted
+    :borewell => @from_borewell += lifted
+  }
+}
+
+fn Tally.count_roof(edit self, flow: Flow, water_left: Int) {
+  @wanted += flow.wanted
+  @served += flow.served
+  @spilled += flow.spilled
+  @at_end = water_left
+  if flow.served < flow.wanted { @short_seconds[@short_seconds.size - 1] += 1 }
+}
