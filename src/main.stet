@@ -1,14 +1,17 @@
 import cli
 import io
-import ./history { History, max_days }
+import ./history { max_days }
 import ./notation
 import ./report
 import ./simulation { DayCount }
+import ./trial
+import ./trial_report
 
 // Shadows an older pump controller with its replacement, and shows where they disagree.
 type Command =
   | simulate(Simulate)  // give both the same simulated days
   | replay              // give both a history from standard input
+  | trial(Simulate)     // let each run a house of its own, and compare the water
 
 data Simulate {
   days: DayCount = 3,  // how many days to simulate
@@ -18,10 +21,11 @@ data Simulate {
 Command is cli.Cli
 Simulate is cli.Cli
 
-fn history_for(command: Command) -> History {
+fn report_for(command: Command) -> Text {
   match command {
-    :simulate(options) => simulation.record(options.seed, options.days)
-    :replay => notation.parse(io.read_stdin().utf8_lossy())
+    :simulate(options) => report.write(simulation.record(options.seed, options.days))
+    :replay => report.write(notation.parse(io.read_stdin().utf8_lossy()))
+    :trial(options) => trial_report.write(trial.simulated(options.seed, options.days))
   }
 }
 
@@ -33,14 +37,14 @@ fn report_usage(e: cli.Error) -> u8 {
 
 fn main() -> u8 {
   command = cli.read<Command>("rooftop") catch e { return report_usage(e) }
-  history = history_for(command) catch e {
+  text = report_for(command) catch e {
     return match e {
       notation.BadLine(line) => io.report(1, "rooftop: line {line.number}: {line.problem.message}")
       io.Error(reason) => io.report(2, "rooftop: {reason}")
     }
   }
 
-  io.write_stdout(report.write(history)) catch e {
+  io.write_stdout(text) catch e {
     return io.report(3, "rooftop: the output is incomplete: {e}")
   }
 

@@ -64,9 +64,9 @@ test "a mistake in a history is reported with its line" with scenarios {
 }
 
 test "a number of days that can't be simulated is refused" with scenarios {
-  days = each("0", "-1", "9223372036854775807")
+  (command, days) = (each("simulate", "trial"), each("0", "-1", "9223372036854775807"))
   with_tool(() => {
-    outcome = run_command("simulate --days={days}")
+    outcome = run_command("{command} --days={days}")
     expect outcome.exit_code == 2 and outcome.stderr.contains("has to be at least 1")
   })
 }
@@ -317,10 +317,10 @@ test "a mistyped length is refused before anything is played" with scenarios {
 }
 
 test "so is a mistyped number of days" with scenarios {
-  days = each("3661", "100000", "99999999999999999999")
+  (command, days) = (each("simulate", "trial"), each("3661", "100000", "99999999999999999999"))
   stderr = "rooftop: --days: has to be at least 1, and at most 3660 (see --help)\n"
   with_tool(() => {
-    expect run_command("simulate --days {days}") == CommandResult { exit_code: 2, stderr }
+    expect run_command("{command} --days {days}") == CommandResult { exit_code: 2, stderr }
   })
 }
 

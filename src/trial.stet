@@ -1,0 +1,48 @@
+// Gives each controller a house of its own, and both houses the same days.
+import random { Rng }
+import ./days { Calendar, Event, day_seconds }
+import ./house { House }
+import ./household { Household, Tally }
+import ./incumbent { Incumbent }
+import ./replacement { Replacement }
+import ./simulation { DayCount }
+
+pub data Outcome { older: Tally, newer: Tally }
+
+type Trial {
+  older: Household,
+  newer: Household,
+  incumbent: Incumbent,
+  replacement: Replacement,
+  newer_rng: Rng,
+}
+
+fn Trial.new(house: House, newer_rng: Rng) -> Trial {
+  Trial {
+    older: Household(house),
+    newer: Household(house),
+    incumbent: Incumbent(),
+    replacement: Replacement(),
+    newer_rng,
+  }
+}
+
+fn Trial.spend_second(edit self, events: [Event], edit older_rng: Rng) {
+  @older.spend_second(events, edit older_rng, inputs => @incumbent.tick(inputs))
+  @newer.spend_second(events, edit @newer_rng, inputs => @replacement.tick(inputs))
+}
+
+fn Trial.outcome(self) -> Outcome { Outcome { older: @older.tally, newer: @newer.tally } }
+
+pub fn simulated(seed: Int, day_count: DayCount) -> Outcome {
+  // The calendar and the old house draw on one generator, as they do in simulation.record. If the
+  // new house took a number from it, the later days would no longer be that seed's.
+  var calendar = Calendar(), rng = random.new(seed)
+  var trial = Trial(House(), random.stream(seed, 1))
+  for _ in 0..day_count * day_seconds {
+    calendar.begin_second(edit rng)
+    trial.spend_second(calendar.events, edit rng)
+  }
+
+  trial.outcome()
+}
