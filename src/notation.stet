@@ -33,29 +33,49 @@ fn format_step(step: Step) -> Text {
   }
 }
 
-// Ignores indentation, blank lines and anything after a #.
+// A line without its indentation, or anything after a #.
+pub fn words_of(line: Str) -> Str { line.cut('#').0.trim() }
+
+// Follows a text's lines, and refuses a change that lasts no time, or too long a total.
+pub type Timing<Setting: Key + Plain> {
+  pub readonly seconds: Int = 0,
+  changed_on: Map<Setting, Int> = Map(),  // the line of each change since a wait
+  last_set_on: Int? = none,               // since a wait, even if it changed nothing
+}
+
+pub fn Timing.new() -> Timing<Setting> { Timing {} }
+
+pub fn Timing.wait(edit self, number: Int, seconds: Seconds) {
+  @seconds += seconds
+  if @seconds > max_days * day_seconds { fail BadLine { number, problem: :too_long } }
+  @changed_on.clear()
+  @last_set_on = none
+}
+
+pub fn Timing.set(edit self, number: Int, setting: Setting, is_change: Bool) {
+  @last_set_on = number
+  if not is_change { return }
+  if @changed_on.get(setting) is some(undone) { fail BadLine { number: undone, problem: :no_time } }
+  @changed_on[setting] = number
+}
+
+pub fn Timing.finish(self) {
+  if @last_set_on is some(number) { fail BadLine { number, problem: :no_time } }
+}
+
 pub fn parse(text: Str) -> History {
   claim if succeeds { history.length(result.spans) <= max_days * day_seconds }
 
-  var steps = List<Step>(), total_seconds = 0, number = 0
-  var inputs = Inputs {}, changed_on = Map<Signal, Int>()  // the line of each change since a wait
+  var steps = List<Step>(), inputs = Inputs {}, timing = Timing<Signal>()
   for index, line in text.lines() {
-    words = line.cut('#').0.trim()
+    words = words_of(line)
     if words.is_empty() { continue }
     number = index + 1
     step = parse_step(words) catch problem { fail BadLine { number, problem } }
     match step {
-      :wait(seconds) => {
-        total_seconds += seconds
-        if total_seconds > max_days * day_seconds { fail BadLine { number, problem: :too_long } }
-        changed_on.clear()
-      }
-      :set(signal, value) => if inputs.signal(signal) != value {
-        if changed_on.get(signal) is some(undone) {
-          fail BadLine { number: undone, problem: :no_time }
-        }
-
-        changed_on[signal] = number
+      :wait(seconds) => timing.wait(number, seconds)
+      :set(signal, value) => {
+        timing.set(number, signal, is_change: inputs.signal(signal) != value)
         inputs.signal(signal) = value
       }
     }
@@ -63,7 +83,7 @@ pub fn parse(text: Str) -> History {
     steps.push(step)
   }
 
-  if steps.last() is some(:set(_, _)) { fail BadLine { number, problem: :no_time } }
+  timing.finish()
   History.from_steps(steps)
 }
 
