@@ -7,7 +7,8 @@ import ./timeline { Source }
 const underground_pump_rate = 450
 const borewell_pump_rate = 300
 const borewell_recharge_rate = 50
-const bounce_seconds = 6
+
+pub type TankName = roof | underground | borewell
 
 data Tank { capacity: Int, water: Int }
 
@@ -26,14 +27,20 @@ fn Tank.draw(edit self, wanted: Int) -> Int {
 }
 
 // A float lifts at one level and drops at a lower one, and its contact bounces when it does.
-data Float { drops_at: Int, lifts_at: Int, is_up: Bool, bounce_left: Int = 0 }
+data Float {
+  drops_at: Int,
+  lifts_at: Int,
+  is_up: Bool,
+  bounce_seconds: Int = 6,
+  bounce_left: Int = 0,
+}
 
 // Returns whether the float's wire says that it's up.
 fn Float.sense(edit self, switch: Signal, tank: Tank, events: [Event], edit rng: Rng) -> Bool {
   is_pushed = if @is_up { tank.water <= @drops_at } else { tank.water >= @lifts_at }
   if is_pushed and not events.has(:stuck(switch)) {
     @is_up = not @is_up
-    @bounce_left = bounce_seconds
+    @bounce_left = @bounce_seconds
   }
 
   if @bounce_left > 0 {
@@ -56,7 +63,31 @@ pub type House {
 
 pub fn House.new() -> House { House {} }
 
-pub fn House.roof_water(self) -> Int { @roof.water }
+pub fn House.without_bounce() -> House {
+  var house = House()
+  house.roof_low.bounce_seconds = 0
+  house.roof_full.bounce_seconds = 0
+  house.underground_low.bounce_seconds = 0
+  house.borewell_low.bounce_seconds = 0
+  house
+}
+
+fn House.tank(self, name: TankName) -> edit Tank {
+  match name {
+    :roof => @roof
+    :underground => @underground
+    :borewell => @borewell
+  }
+}
+
+pub fn House.capacity(self, name: TankName) -> Int { @tank(name).capacity }
+pub fn House.water(self, name: TankName) -> Int { @tank(name).water }
+
+pub fn House.set_water(edit self, name: TankName, water: Int) {
+  require 0 <= water <= @capacity(name)
+
+  @tank(name).water = water
+}
 
 // The water that reached and left the roof in one second, and what the taps wanted of it.
 pub data Flow { lifted: Int = 0, spilled: Int = 0, wanted: Int = 0, served: Int = 0 }

@@ -29,7 +29,7 @@ pub type Household {
 }
 
 pub fn Household.new(house: House) -> Household {
-  Household { house, tally: Tally { at_start: house.roof_water(), at_end: house.roof_water() } }
+  Household { house, tally: Tally { at_start: house.water(:roof), at_end: house.water(:roof) } }
 }
 
 // The controller is given this second's inputs, and says what the pump does.
@@ -43,7 +43,7 @@ pub fn Household.spend_second(
   status = control(@house.sense(events, edit rng))
   flow = @house.move_water(events, status.source())
   @tally.count_pump(status, @pump, flow.lifted)
-  @tally.count_roof(flow, @house.roof_water())
+  @tally.count_roof(flow, @house.water(:roof))
   @pump = status.source()
   @now += 1
 }

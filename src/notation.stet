@@ -4,11 +4,19 @@ import ./days { day_seconds }
 import ./history { History, Seconds, Step, max_days }
 import ./inputs { Inputs, Signal }
 
+// The most that a diary's taps or deliveries can be, in millilitres a second.
+pub const max_rate = 10_000
+
 pub table Problem | message: LogLine {
   unknown_step    | "expected a step, such as \"roof low\", \"power off\" or \"wait 5m\""
   bad_wait        | "a wait is a whole number of seconds, at least one, such as 45s or 1h30m"
   too_long        | "this wait takes the history over the limit of {max_days} days"
   no_time         | "this change would last no time, so put a wait after it"
+  unknown_entry   | "expected a diary's line, such as \"taps 150\", \"power off\" or \"wait 5m\""
+  sets_switch     | "a diary can't set a switch, since the water in each house moves its floats"
+  bad_rate        | "a rate is a whole number of millilitres a second, from 0 to {max_rate}"
+  bad_level       | "a tank holds a whole number of litres, from 0 to its capacity"
+  late_level      | "what a tank holds can only be given before the first wait"
 }
 
 pub data BadLine { number: Int, problem: Problem }
@@ -87,7 +95,7 @@ pub fn parse(text: Str) -> History {
   History.from_steps(steps)
 }
 
-fn parse_step(words: Str) -> Step {
+pub fn parse_step(words: Str) -> Step {
   if words.strip_prefix("wait ") is some(length) { return :wait(parse_seconds(length.trim())) }
 
   for signal in Signal.all {

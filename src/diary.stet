@@ -1,0 +1,98 @@
+// The household's own days, as text such as "taps 150", "wait 20m" and "power off".
+import ./days { Event, level_switches }
+import ./history { Seconds }
+import ./house { House, TankName }
+import ./inputs { Signal }
+import ./notation { BadLine, Problem, Timing, max_rate }
+
+// A time during which the same things go on.
+pub data Entry { events: List<Event>, seconds: Seconds }
+
+pub data Diary { house: House, entries: List<Entry> }
+
+// What a line can set: a rate, a tank's millilitres, or 1 while an event goes on and 0 otherwise.
+type Setting = taps | delivery | water(TankName) | event(Event)
+
+type Line = set(Setting, Int) | wait(Seconds)
+
+pub fn parse(text: Str) -> Diary {
+  var house = House.without_bounce(), values = Map<Setting, Int>(), entries = List<Entry>()
+  var timing = Timing<Setting>()
+  for index, written in text.lines() {
+    words = notation.words_of(written)
+    if words.is_empty() { continue }
+    number = index + 1
+    line = parse_line(words, house) catch problem { fail BadLine { number, problem } }
+    match line {
+      :wait(seconds) => {
+        timing.wait(number, seconds)
+        events = values.filter_map((setting, value) => event_for(setting, value))
+        entries.push(Entry { events, seconds })
+      }
+      :set(:water(tank), water) => {
+        if not entries.is_empty() { fail BadLine { number, problem: :late_level } }
+        timing.set(number, :water(tank), is_change: house.water(tank) != water)
+        house.set_water(tank, water)
+      }
+      :set(setting, value) => {
+        timing.set(number, setting, is_change: (values.get(setting) else 0) != value)
+        values[setting] = value
+      }
+    }
+  }
+
+  timing.finish()
+  Diary { house, entries }
+}
+
+fn event_for(setting: Setting, value: Int) -> Event? {
+  if value == 0 { return none }
+  match setting {
+    :taps => :tap(value)
+    :delivery => :delivery(value)
+    :event(event) => event
+    :water(_) => none
+  }
+}
+
+fn parse_line(words: Str, house: House) -> Line {
+  if words.strip_prefix("taps ") is some(rate) { return :set(:taps, parse_rate(rate)) }
+  if words.strip_prefix("delivery ") is some(rate) { return :set(:delivery, parse_rate(rate)) }
+
+  if words.cut_text(" holds ") is (name, some(amount)) {
+    tank = TankName.from_name(name) else fail Problem.unknown_entry
+    litres =
+      amount.trim().parse_digits_max(10, house.capacity(tank) / 1000) else fail Problem.bad_level
+    return :set(:water(tank), litres * 1000)
+  }
+
+  if words.cut_text(" switch ") is (name, some(state)) and state is "stuck" | "free" {
+    switch =
+      level_switches.first_where(each => each.when_set == name) else fail Problem.unknown_entry
+    return turn(:stuck(switch), state == "stuck")
+  }
+
+  step = notation.parse_step(words) catch :unknown_step { fail Problem.unknown_entry }
+  match step {
+    :wait(seconds) => :wait(seconds)
+    :set(signal, is_on) => turn(cause(signal) else fail Problem.sets_switch, is_on)
+  }
+}
+
+fn parse_rate(text: Str) -> Int {
+  text.trim().parse_digits_max(10, max_rate) else fail Problem.bad_rate
+}
+
+fn turn(event: Event, is_on: Bool) -> Line {
+  :set(:event(event), if is_on { 1 } else { 0 })
+}
+
+// What a history's line means in a diary. Only the water moves a level switch.
+table cause(signal: Signal) -> Event? {
+  :power_cut                            => :power_cut
+  :reset_pressed                        => :reset
+  :underground_line_dry                 => :airlock(:underground)
+  :borewell_line_dry                    => :airlock(:borewell)
+  :roof_low or :roof_full               => none
+  :underground_empty or :borewell_empty => none
+}

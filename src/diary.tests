@@ -1,0 +1,93 @@
+// Reads lines with semicolons between them.
+fn diary_of(lines: Str) -> Diary { parse(lines.replace(";", "\n")) }
+
+expect parse("").entries.is_empty() and parse("# nothing yet\n\n").entries.is_empty()
+
+test "a rate or an event lasts until a line changes it" {
+  parsed =
+    diary_of("taps 150 # a bath; wait 1m; power off; delivery 10000; wait 2s; taps 0; wait 1d")
+  expect parsed.entries == [
+    Entry { events: [:tap(150)], seconds: 60 },
+    Entry { events: [:tap(150), :power_cut, :delivery(10_000)], seconds: 2 },
+    Entry { events: [:power_cut, :delivery(10_000)], seconds: 86_400 },
+  ]
+}
+
+table Trouble | begins: Str            | ends: Str                 | event: Event {
+  taps        | "taps 1"               | "taps 0"                  | :tap(1)
+  delivery    | "delivery 1"           | "delivery 0"              | :delivery(1)
+  cut         | "power off"            | "power on"                | :power_cut
+  reset       | "reset pressed"        | "reset released"          | :reset
+  underground | "underground line dry" | "underground line primed" | :airlock(:underground)
+  borewell    | "borewell line dry"    | "borewell line primed"    | :airlock(:borewell)
+}
+
+fn expect_event(begins: Str, ends: Str, event: Event) {
+  expect diary_of("{begins}; {begins}; wait 1s; {ends}; wait 2s").entries
+    == [Entry { events: [event], seconds: 1 }, Entry { events: [], seconds: 2 }]
+
+  // Its change has to last some time.
+  expect diary_of("wait 1s; {begins}; {ends}; wait 1s") fails BadLine {
+    number: 2,
+    problem: :no_time,
+  }
+
+  expect diary_of("wait 1s; {begins}") fails BadLine { number: 2, problem: :no_time }
+}
+
+test "each event has a line that begins it, and one that ends it" {
+  trouble = each(Trouble.all)
+  expect_event(trouble.begins, trouble.ends, trouble.event)
+}
+
+test "so does each float's sticking, but no line sets its switch" {
+  switch = each(level_switches)
+  name = switch.name.replace("_", " ")
+  expect_event("{name} switch stuck", "{name} switch free", :stuck(switch))
+  expect mistake("{each(switch.when_set, switch.when_cleared)}; wait 1s") == (1, :sets_switch)
+}
+
+test "a tank can start with anything from nothing to its capacity" {
+  (tank, litres) =
+    each((TankName.roof, 1000), (TankName.underground, 4000), (TankName.borewell, 700))
+  expect diary_of("{tank.name} holds 0; wait 1s").house.water(tank) == 0
+  expect mistake("{tank.name} holds {litres + 1}; wait 1s") == (1, :bad_level)
+
+  full = diary_of("{tank.name} holds {litres}; wait 1s").house
+  for other in TankName.all {
+    expect full.water(other) == if other == tank { litres * 1000 } else { House().water(other) }
+  }
+}
+
+fn mistake(lines: Str) -> (Int, Problem)? {
+  _ = diary_of(lines) catch bad { return (bad.number, bad.problem) }
+  none
+}
+
+test mistake {
+  "roof holds 5; wait 1s; roof holds 5; wait 1s" => (3, :late_level)
+  "roof holds 5; roof holds 6; wait 1s"          => (1, :no_time)
+  "roof holds 5; roof holds 5; wait 1s"          => none
+  "roof holds 5"                                 => (1, :no_time)
+  "taps 5; power off; taps 6; wait 1s"           => (1, :no_time)
+  "taps 0; taps 6; wait 1s"                      => none
+  "wait 3660d"                                   => none
+  "wait 3660d; taps 1; wait 1s"                  => (3, :too_long)
+  "wait 0s"                                      => (1, :bad_wait)
+  "attic holds 5; wait 1s"                       => (1, :unknown_entry)
+  "power off switch stuck; wait 1s"              => (1, :unknown_entry)
+  "roof low switch noisy; wait 1s"               => (1, :unknown_entry)
+  "taps; wait 1s"                                => (1, :unknown_entry)
+}
+
+test "a number is whole, and within its limits" {
+  number = each("10001", "-1", "+1", "1.5", "1,000", "5 6", "lots", "99999999999999999999")
+  expect mistake("{each("taps", "delivery")} {number}; wait 1s") == (1, :bad_rate)
+  expect mistake("underground holds {number}; wait 1s") == (1, :bad_level)
+}
+
+test "a history still refuses a diary's own lines" {
+  line =
+    each("taps 1", "delivery 0", "roof holds 5", "roof low switch stuck", "roof full switch free")
+  expect notation.parse("{line}\nwait 1s") fails BadLine { number: 1, problem: :unknown_step }
+}
