@@ -1,5 +1,6 @@
 import cli
 import io
+import ./diary
 import ./history { max_days }
 import ./notation
 import ./report
@@ -11,21 +12,37 @@ import ./trial_report
 type Command =
   | simulate(Simulate)  // give both the same simulated days
   | replay              // give both a history from standard input
-  | trial(Simulate)     // let each run a house of its own, and compare the water
+  | trial(Trial)        // let each run a house of its own, and compare the water
 
 data Simulate {
   days: DayCount = 3,  // how many days to simulate
   seed: Int = 1,       // the same seed gives the same days
 }
 
+data Trial {
+  days: DayCount?,  // how many days to simulate, as for simulate
+  seed: Int?,       // the same seed gives the same days as simulate
+  diary: Bool,      // read the days from standard input instead
+} where not diary or (days is none and seed is none), "--diary can't be used with --days or --seed"
+
 Command is cli.Cli
 Simulate is cli.Cli
+Trial is cli.Cli
+
+fn run_trial(options: Trial) -> trial.Outcome {
+  if options.diary {
+    return trial.from_diary(diary.parse(io.read_stdin().utf8_lossy()))
+  }
+
+  defaults = Simulate {}
+  trial.simulated(options.seed else defaults.seed, options.days else defaults.days)
+}
 
 fn report_for(command: Command) -> Text {
   match command {
     :simulate(options) => report.write(simulation.record(options.seed, options.days))
     :replay => report.write(notation.parse(io.read_stdin().utf8_lossy()))
-    :trial(options) => trial_report.write(trial.simulated(options.seed, options.days))
+    :trial(options) => trial_report.write(run_trial(options))
   }
 }
 

@@ -326,3 +326,222 @@ test "so is a mistyped number of days" with scenarios {
 
 expect cli.parse<Command>("rooftop", ["simulate", "--days", "3660"])
   == :simulate(Simulate { days: 3660 })
+
+fn expect_trial(diary_text: Str, expected: Str) {
+  with_tool(() => {
+    expect run_command("trial --diary", input: diary_text) == CommandResult { stdout: expected }
+  })
+}
+
+test "a morning with a cut takes less from the replacement's borewell" with scenarios {
+  input = """
+    # A morning with a cut
+    roof holds 400
+    taps 150
+    wait 20m
+    power off
+    wait 10m
+    power on
+    wait 40m
+    taps 0
+    wait 10m
+    """
+  expected = """
+                                    old            new
+    litres at start             400.000        400.000
+    litres underground         1003.500       1003.500
+    litres borewell              73.200         51.000
+    litres wanted               630.000        630.000
+    litres served               630.000        630.000
+    litres spilled                0.000          0.000
+    litres at end               846.700        824.500
+    pumping                      41m14s            40m
+    pumping dry                      0s             0s
+    starts                            3              3
+    faults                            0              0
+    taps short                       0s             0s
+
+    """
+  expect_trial(input, expected)
+}
+
+test "with the full switch stuck, the replacement spills less" with scenarios {
+  input = """
+    roof holds 300
+    underground holds 600
+    roof full switch stuck
+    wait 2h
+    roof full switch free
+    delivery 3000
+    wait 30m
+    """
+  expected = """
+                                    old            new
+    litres at start             300.000        300.000
+    litres underground          403.200        403.200
+    litres borewell             720.000        451.200
+    litres wanted                 0.000          0.000
+    litres served                 0.000          0.000
+    litres spilled              423.200        154.400
+    litres at end              1000.000       1000.000
+    pumping                      54m56s            40m
+    pumping dry                      0s             0s
+    starts                            2              2
+    faults                            0              0
+    taps short                       0s             0s
+
+    """
+  expect_trial(input, expected)
+}
+
+test "an airlock and a cut leave each house short for a time of its own" with scenarios {
+  input = """
+    roof holds 20
+    underground line dry
+    taps 150
+    wait 23s
+    power off
+    wait 1s
+    power on
+    wait 20m
+    underground line primed
+    reset pressed
+    wait 1s
+    reset released
+    wait 30m
+    """
+  expected = """
+                                    old            new
+    litres at start              20.000         20.000
+    litres underground            0.000        623.700
+    litres borewell             710.400        248.700
+    litres wanted               453.750        453.750
+    litres served               375.200        414.500
+    litres spilled                0.000          0.000
+    litres at end               355.200        477.900
+    pumping                      40m18s         37m26s
+    pumping dry                     50s            31s
+    starts                            3              4
+    faults                            1              1
+    taps short                    8m44s          4m22s
+      day 1                       8m44s          4m22s
+
+    """
+  expect_trial(input, expected)
+}
+
+test "a shortage over midnight is split between its days" with scenarios {
+  input = """
+    power off
+    roof holds 10
+    wait 23h58m
+    taps 150
+    wait 5m
+    taps 0
+    power on
+    wait 2d
+    taps 1000
+    wait 40m
+    """
+  expected = """
+                                    old            new
+    litres at start              10.000         10.000
+    litres underground         1003.500       1003.500
+    litres borewell             308.400        434.400
+    litres wanted              2445.000       2445.000
+    litres served              1321.900       1447.900
+    litres spilled                0.000          0.000
+    litres at end                 0.000          0.000
+    pumping                      54m18s        1h1m18s
+    pumping dry                      0s             0s
+    starts                            3              3
+    faults                            0              0
+    taps short                   27m11s         26m49s
+      day 1                         54s            54s
+      day 2                          3m             3m
+      day 4                      23m17s         22m55s
+
+    """
+  expect_trial(input, expected)
+}
+
+test "a stuck empty switch lets both pumps run dry" with scenarios {
+  input = """
+    roof holds 0
+    underground holds 10
+    borewell holds 150
+    underground empty switch stuck
+    wait 30m
+    """
+  expected = """
+                                    old            new
+    litres at start               0.000          0.000
+    litres underground           10.000         10.000
+    litres borewell             101.400         76.200
+    litres wanted                 0.000          0.000
+    litres served                 0.000          0.000
+    litres spilled                0.000          0.000
+    litres at end               111.400         86.200
+    pumping                       6m29s           5m5s
+    pumping dry                     28s            28s
+    starts                            2              2
+    faults                            1              1
+    taps short                       0s             0s
+
+    """
+  expect_trial(input, expected)
+}
+
+test "an empty diary leaves both houses as they start" with scenarios {
+  expected = """
+                                    old            new
+    litres at start             600.000        600.000
+    litres underground            0.000          0.000
+    litres borewell               0.000          0.000
+    litres wanted                 0.000          0.000
+    litres served                 0.000          0.000
+    litres spilled                0.000          0.000
+    litres at end               600.000        600.000
+    pumping                          0s             0s
+    pumping dry                      0s             0s
+    starts                            0              0
+    faults                            0              0
+    taps short                       0s             0s
+
+    """
+  expect_trial("", expected)
+}
+
+test "a mistake in a diary is reported with its line, and no report" with scenarios {
+  (input, message) = each(
+    (
+      "taps 150\nwait 1m\nroof low\nwait 1m\n",
+      "line 3: a diary can't set a switch, since the water in each house moves its floats",
+    ),
+    (
+      "roof holds 1000\nborewell holds 701\nwait 1m\n",
+      "line 2: a tank holds a whole number of litres, from 0 to its capacity",
+    ),
+  )
+  with_tool(() => {
+    expect run_command("trial --diary", input: input)
+      == CommandResult { exit_code: 1, stderr: "rooftop: {message}\n" }
+  })
+}
+
+test "a diary takes no days or seed, even the default ones" with scenarios {
+  options = each("--diary --days 3", "--seed 1 --diary")
+  stderr = "rooftop: --diary can't be used with --days or --seed (see --help)\n"
+  with_tool(() => {
+    expect run_command("trial {options}", input: "wait 1m\n")
+      == CommandResult { exit_code: 2, stderr }
+  })
+}
+
+test "a trial has a simulation's options, and its defaults" with scenarios {
+  (options, seed, days) = each(("", 1, 3), (" --days 1 --seed 5", 5, 1))
+  stdout = trial_report.write(trial.simulated(seed, days))
+  with_tool(() => {
+    expect run_command("trial{options}") == CommandResult { stdout }
+  })
+}

@@ -1,6 +1,7 @@
 // Gives each controller a house of its own, and both houses the same days.
 import random { Rng }
 import ./days { Calendar, Event, day_seconds }
+import ./diary { Diary }
 import ./house { House }
 import ./household { Household, Tally }
 import ./incumbent { Incumbent }
@@ -42,6 +43,16 @@ pub fn simulated(seed: Int, day_count: DayCount) -> Outcome {
   for _ in 0..day_count * day_seconds {
     calendar.begin_second(edit rng)
     trial.spend_second(calendar.events, edit rng)
+  }
+
+  trial.outcome()
+}
+
+pub fn from_diary(diary: Diary) -> Outcome {
+  var unused_rng = random.new(0)  // Nothing in a diary bounces or chatters.
+  var trial = Trial(diary.house, unused_rng)
+  for entry in diary.entries {
+    for _ in 0..entry.seconds { trial.spend_second(entry.events, edit unused_rng) }
   }
 
   trial.outcome()
