@@ -11,8 +11,8 @@ pub const level_switches: [Signal] = [:roof_low, :roof_full, :underground_empty,
 
 // Rates are in millilitres a second.
 pub type Event =
-  | tap(rate: Int)       // from the roof tank
-  | delivery(rate: Int)  // to the underground tank
+  | tap(rate: Size)       // from the roof tank
+  | delivery(rate: Size)  // to the underground tank
   | power_cut
   | stuck(Signal)
   | noisy(Signal)

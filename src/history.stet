@@ -24,6 +24,8 @@ pub spec fn length(spans: [Span]) -> Int { spans.sum(span => span.seconds) }
 pub fn History.new() -> History { History {} }
 
 pub fn History.add(edit self, span: Span) {
+  claim length(@spans) == length(old @spans) + span.seconds
+
   if @spans.last()?.inputs == span.inputs {
     @spans[@spans.size - 1].seconds += span.seconds
   } else {

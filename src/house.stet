@@ -10,7 +10,7 @@ const borewell_recharge_rate = 50
 
 pub type TankName = roof | underground | borewell
 
-data Tank { capacity: Int, water: Int }
+data Tank { capacity: Int, water: Int } where 0 <= water <= capacity
 
 // Returns what didn't fit, and so overflowed.
 fn Tank.pour(edit self, amount: Int) -> Int {
@@ -94,6 +94,12 @@ pub data Flow { lifted: Int = 0, spilled: Int = 0, wanted: Int = 0, served: Int 
 
 // Spends a second with the pump drawing from that source, or off.
 pub fn House.move_water(edit self, events: [Event], pump: Source?) -> Flow {
+  claim (old self).water(:roof) + result.lifted == result.served + result.spilled + @water(:roof)
+  claim 0 <= result.served <= result.wanted and 0 <= result.spilled <= result.lifted
+
+  // The taps only go short once the roof is empty.
+  claim result.served == result.wanted or @water(:roof) == 0
+
   var flow = Flow {}
   if pump is some(source) and not events.has(:airlock(source)) {
     flow.lifted = match source {

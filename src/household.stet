@@ -21,12 +21,21 @@ pub data Tally {
   short_seconds: List<Int> = [],  // at the taps, on each day that has begun
 }
 
+// No water is lost or made up, and none of the amounts hides a debt.
+pub spec fn Tally.adds_up(self) -> Bool {
+  @at_start + @from_underground + @from_borewell == @served + @spilled + @at_end
+    and 0 <= @served <= @wanted
+    and 0 <= @spilled <= @from_underground + @from_borewell
+    and @at_end >= 0
+}
+
 pub type Household {
   house: House,
   now: Int = 0,
   pump: Source? = none,  // in the last second
   pub readonly tally: Tally,
 }
+  claim @tally.adds_up() and @tally.at_end == @house.water(:roof)
 
 pub fn Household.new(house: House) -> Household {
   Household { house, tally: Tally { at_start: house.water(:roof), at_end: house.water(:roof) } }

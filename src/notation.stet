@@ -76,6 +76,8 @@ pub fn parse(text: Str) -> History {
 
   var steps = List<Step>(), inputs = Inputs {}, timing = Timing<Signal>()
   for index, line in text.lines() {
+    invariant history.waited(steps) == timing.seconds and timing.seconds <= max_days * day_seconds
+
     words = words_of(line)
     if words.is_empty() { continue }
     number = index + 1

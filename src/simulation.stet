@@ -1,7 +1,7 @@
 // Lets the old controller run the house, and records its inputs for the replacement to shadow.
 import random
 import ./days { Calendar }
-import ./history { History, Span, max_days }
+import ./history { History, Span, length, max_days }
 import ./house { House }
 import ./incumbent { Incumbent }
 
@@ -12,7 +12,9 @@ pub fn record(seed: Int, day_count: DayCount) -> History {
 
   var calendar = Calendar(), rng = random.new(seed)
   var house = House(), incumbent = Incumbent(), history = History()
-  for _ in 0..day_count * days.day_seconds {
+  for now in 0..day_count * days.day_seconds {
+    invariant length(history.spans) == now
+
     calendar.begin_second(edit rng)
     inputs = house.sense(calendar.events, edit rng)
     _ = house.move_water(calendar.events, incumbent.tick(inputs).source())

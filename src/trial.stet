@@ -36,6 +36,8 @@ fn Trial.spend_second(edit self, events: [Event], edit older_rng: Rng) {
 fn Trial.outcome(self) -> Outcome { Outcome { older: @older.tally, newer: @newer.tally } }
 
 pub fn simulated(seed: Int, day_count: DayCount) -> Outcome {
+  claim result.older.adds_up() and result.newer.adds_up()
+
   // The calendar and the old house draw on one generator, as they do in simulation.record. If the
   // new house took a number from it, the later days would no longer be that seed's.
   var calendar = Calendar(), rng = random.new(seed)
@@ -49,6 +51,8 @@ pub fn simulated(seed: Int, day_count: DayCount) -> Outcome {
 }
 
 pub fn from_diary(diary: Diary) -> Outcome {
+  claim result.older.adds_up() and result.newer.adds_up()
+
   var unused_rng = random.new(0)  // Nothing in a diary bounces or chatters.
   var trial = Trial(diary.house, unused_rng)
   for entry in diary.entries {

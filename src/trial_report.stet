@@ -3,6 +3,8 @@ import ./notation
 import ./trial { Outcome }
 
 pub fn write(outcome: Outcome) -> Text {
+  proved require outcome.older.adds_up() and outcome.newer.adds_up()
+
   Outcome { older, newer } = outcome
   var text = [
     row("", "old", "new"),
