@@ -92,10 +92,15 @@ pub fn House.set_water(edit self, name: TankName, water: Int) {
 // The water that reached and left the roof in one second, and what the taps wanted of it.
 pub data Flow { lifted: Int = 0, spilled: Int = 0, wanted: Int = 0, served: Int = 0 }
 
+pub spec fn demand(events: [Event]) -> Int {
+  events.sum(event => if event is :tap(rate) { rate } else { 0 })
+}
+
 // Spends a second with the pump drawing from that source, or off.
 pub fn House.move_water(edit self, events: [Event], pump: Source?) -> Flow {
   claim (old self).water(:roof) + result.lifted == result.served + result.spilled + @water(:roof)
   claim 0 <= result.served <= result.wanted and 0 <= result.spilled <= result.lifted
+  claim result.wanted == demand(events)
 
   // The taps only go short once the roof is empty.
   claim result.served == result.wanted or @water(:roof) == 0

@@ -34,7 +34,14 @@ pub type Household {
   now: Int = 0,
   pump: Source? = none,  // in the last second
   pub readonly tally: Tally,
+
+  // For each second so far: what went on, what the house presented, and what its pump did.
+  pub readonly events: ProofOnly<List<List<Event>>> = proof_only([]),
+  pub readonly inputs: ProofOnly<List<Inputs>> = proof_only([]),
+  pub readonly statuses: ProofOnly<List<Status>> = proof_only([]),
 }
+  claim @now == @events.size and @tally.short_seconds.size == @now.ceil_div(86_400)
+  claim @tally.wanted == @events.sum(each => house.demand(each))
   claim @tally.adds_up() and @tally.at_end == @house.water(:roof)
 
 pub fn Household.new(house: House) -> Household {
@@ -49,12 +56,17 @@ pub fn Household.spend_second(
   control: fn(Inputs) -> Status,
 ) {
   if @now % day_seconds == 0 { @tally.short_seconds.push(0) }
-  status = control(@house.sense(events, edit rng))
+  inputs = @house.sense(events, edit rng)
+  status = control(inputs)
   flow = @house.move_water(events, status.source())
+  prove (@events + [events]).sum(each => house.demand(each)) == @tally.wanted + flow.wanted
   @tally.count_pump(status, @pump, flow.lifted)
   @tally.count_roof(flow, @house.water(:roof))
   @pump = status.source()
   @now += 1
+  @events = proof_only(@events + [events])
+  @inputs = proof_only(@inputs + [inputs])
+  @statuses = proof_only(@statuses + [status])
 }
 
 fn Tally.count_pump(edit self, status: Status, previous: Source?, lifted: Int) {

@@ -46,14 +46,32 @@ pub type Replacement {
   controller: Controller = Controller(),
   filter: Filter,
   steady: FilteredSpan? = none,  // the latest second, if it left the filter steady
+
+  // For each second so far: what came through the filter, and what the controller answered.
+  spans: ProofOnly<List<FilteredSpan>> = proof_only([]),
+  statuses: ProofOnly<List<Status>> = proof_only([]),
+}
+  claim shows_cuts(@spans, @statuses) and @controller.seconds == watched(@spans, @statuses)
+
+// Whether it has had just these inputs and given these statuses, which kept the rules every second.
+pub spec fn Replacement.has_kept_rules(self, inputs: [Inputs], statuses: [Status]) -> Bool {
+  @spans.map(span => span.inputs) == inputs
+    and @statuses == statuses
+    and past.keeps_rules(watched(@spans, statuses))
 }
 
 pub fn Replacement.new() -> Replacement { Replacement { filter: Filter.power_up() } }
 
 // Returns what the pump does in this second.
 pub fn Replacement.tick(edit self, inputs: Inputs) -> Status {
+  claim @spans.map(each => each.inputs) == (old @spans).map(each => each.inputs) + [inputs]
+  claim @statuses == old @statuses + [result]
+
   span = @filter_second(inputs)
-  tick(edit @controller, span)
+  status = tick(edit @controller, span)
+  @spans = proof_only(@spans + [span])
+  @statuses = proof_only(@statuses + [status])
+  status
 }
 
 // A call to C is slow, so it's skipped when it would change nothing.

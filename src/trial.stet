@@ -10,6 +10,14 @@ import ./simulation { DayCount }
 
 pub data Outcome { older: Tally, newer: Tally }
 
+// Each roof's water adds up, over the same days and the same demand.
+pub spec fn Outcome.is_fair(self) -> Bool {
+  @older.adds_up()
+    and @newer.adds_up()
+    and @older.wanted == @newer.wanted
+    and @older.short_seconds.size == @newer.short_seconds.size
+}
+
 type Trial {
   older: Household,
   newer: Household,
@@ -17,6 +25,11 @@ type Trial {
   replacement: Replacement,
   newer_rng: Rng,
 }
+  // Both houses have had the same events in every second, whatever either pump has done.
+  claim @older.events == @newer.events
+
+  // The replacement reads its own house and runs that house's pump, by its rules.
+  claim @replacement.has_kept_rules(@newer.inputs, @newer.statuses)
 
 fn Trial.new(house: House, newer_rng: Rng) -> Trial {
   Trial {
@@ -36,7 +49,7 @@ fn Trial.spend_second(edit self, events: [Event], edit older_rng: Rng) {
 fn Trial.outcome(self) -> Outcome { Outcome { older: @older.tally, newer: @newer.tally } }
 
 pub fn simulated(seed: Int, day_count: DayCount) -> Outcome {
-  claim result.older.adds_up() and result.newer.adds_up()
+  claim result.is_fair()
 
   // The calendar and the old house draw on one generator, as they do in simulation.record. If the
   // new house took a number from it, the later days would no longer be that seed's.
@@ -51,7 +64,7 @@ pub fn simulated(seed: Int, day_count: DayCount) -> Outcome {
 }
 
 pub fn from_diary(diary: Diary) -> Outcome {
-  claim result.older.adds_up() and result.newer.adds_up()
+  claim result.is_fair()
 
   var unused_rng = random.new(0)  // Nothing in a diary bounces or chatters.
   var trial = Trial(diary.house, unused_rng)

@@ -3,7 +3,7 @@ import ./notation
 import ./trial { Outcome }
 
 pub fn write(outcome: Outcome) -> Text {
-  proved require outcome.older.adds_up() and outcome.newer.adds_up()
+  proved require outcome.is_fair()
 
   Outcome { older, newer } = outcome
   var text = [
