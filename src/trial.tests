@@ -26,3 +26,29 @@ test "the same seed gives the same trial, and another doesn't" {
   expect simulated(7, 2) == simulated(7, 2)
   expect simulated(8, 2) != simulated(7, 2)
 }
+
+fn trial_of(lines: Str) -> Outcome { from_diary(diary.parse(lines.replace(";", "\n"))) }
+
+test "each fault is counted, even if reset is held down and clears it at once" {
+  Outcome { older, newer } = trial_of("roof holds 0; underground line dry; reset pressed; wait 1h")
+
+  // Each run lasts 30 seconds, and the rests are of 10 minutes and of 3. The hour ends in the
+  // new pump's last run.
+  expect (older.starts, older.faults, older.dry_seconds) == (6, 6, 180)
+  expect (newer.starts, newer.faults, newer.dry_seconds) == (18, 17, 17 * 30 + 27)
+}
+
+test "a second that a cut hides from the controller is still pumped dry" {
+  outcome = trial_of("roof holds 0; underground line dry; wait 33s; power off; wait 1m")
+  for tally in [outcome.older, outcome.newer] {
+    expect tally.dry_seconds == 30 and tally.faults == 0
+  }
+}
+
+test "an emptied borewell gets a fault, though it lifts a trickle in every second" {
+  empty = "roof holds 0; underground holds 0; borewell holds 0"
+  outcome = trial_of("{empty}; borewell empty switch stuck; wait 1h")
+  for tally in [outcome.older, outcome.newer] {
+    expect (tally.from_borewell, tally.dry_seconds, tally.faults) == (32 * 50, 0, 1)
+  }
+}
