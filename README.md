@@ -3,7 +3,7 @@
 A Chennai household pumps water to its roof from an underground tank, with a borewell as backup.
 This command runs their older C controller through simulated days of power cuts and sticky level
 switches, while its replacement shadows it on the same inputs. It prints both pump timelines, and
-a short history for each time that they disagree.
+a short history for each time that they disagree. It can also try each in a house of its own.
 
     stet build                              # needs a C compiler, and writes tmp/main
     tmp/main simulate                       # 3 days, with seed 1
@@ -51,8 +51,82 @@ days at most. A longer history is refused, at the first line that takes it over 
 | `underground line primed`, `borewell line primed` | `underground line dry`, `borewell line dry` |
 | `reset released` | `reset pressed` |
 
-The command exits with 0 whether or not the controllers agree, 1 for a mistake in a history, 2 for
-a wrong option or input that can't be read, and 3 if output was lost.
+Each command exits with 0 whether or not the controllers agree, 1 for a mistake in a history or a
+diary, 2 for a wrong option or input that can't be read, and 3 if output was lost.
+
+## Trying each in a house of its own
+In `simulate`, only the old pump moves water. In `trial`, each controller runs its own copy of the
+house and reads its own switches, and both houses get the same days.
+
+    tmp/main trial --days 365 --seed 5      # the days that simulate has with those options
+    tmp/main trial --diary < morning.txt    # your own days, with no --days or --seed
+
+A year's trial takes about a quarter as long as a year's `simulate`. This diary has an airlock and a
+short cut:
+
+    roof holds 20
+    underground line dry
+    taps 150
+    wait 23s
+    power off
+    wait 1s
+    power on
+    wait 20m
+    underground line primed
+    reset pressed
+    wait 1s
+    reset released
+    wait 30m
+
+Its report is:
+
+                                    old            new
+    litres at start              20.000         20.000
+    litres underground            0.000        623.700
+    litres borewell             710.400        248.700
+    litres wanted               453.750        453.750
+    litres served               375.200        414.500
+    litres spilled                0.000          0.000
+    litres at end               355.200        477.900
+    pumping                      40m18s         37m26s
+    pumping dry                     50s            31s
+    starts                            3              4
+    faults                            1              1
+    taps short                    8m44s          4m22s
+      day 1                       8m44s          4m22s
+
+The litres at the start, spilled and at the end are the roof's. `pumping dry` is the pumped seconds
+that lifted nothing, whether or not the controller saw that. `taps short` is the seconds in which
+the taps got less than they wanted, and each day that had any gets a row.
+
+A diary has a history's waits, comments and limit, and its lines for power, reset and dry lines,
+which here mean airlocks. It can't set a switch, and every change needs a wait after it. It also has:
+
+| Line | Meaning |
+|-|-|
+| `taps N`, `delivery N` | Whole millilitres a second from now on, out of the roof or into the underground tank, from 0 to 10000. Both start at 0 |
+| `roof holds N`, `underground holds N`, `borewell holds N` | Whole litres, up to the tank's capacity. Only before the first wait |
+| `roof full switch stuck`, `roof full switch free` | A stuck float stays where it is in each house. Likewise for `roof low`, `underground empty` and `borewell empty` |
+
+## The house
+| Tank | Capacity | At the start | The pump lifts | It's refilled by |
+|-|-|-|-|-|
+| Roof | 1000 litres | 600 litres | | The pump |
+| Underground | 4000 litres | 1200 litres | 450 ml a second | Deliveries |
+| Borewell | 700 litres | 700 litres | 300 ml a second | Itself, at 50 ml a second |
+
+| Switch | Closes at | Opens again at |
+|-|-|-|
+| `roof low` | 300 litres or less | 350 or more |
+| `roof full` | 950 litres or more | 900 or less |
+| `underground empty` | 200 litres or less | 300 or more |
+| `borewell empty` | 100 litres or less | 300 or more |
+
+All four switches start open, whatever the tanks hold, and may close in the first second.
+
+On simulated days, each tap draws 150 ml a second, Metro Water brings 250, and a tanker 3000. A
+contact bounces for 6 seconds when its float moves, and a noisy one is wrong a quarter of the time.
+In a diary, they never bounce or chatter.
 
 ## The two controllers
 Both read the switches through the same C filter, fill the roof from low to full, and stop after 40
@@ -91,8 +165,17 @@ fails. They're judged by a record of its inputs and its pump (src/past.stet), an
 - During a fill, a rested pump with steady power and a usable source starts, and runs on until one
   of the rules above stops it.
 
+These are proved of every trial:
+- Each roof's water adds up, to the millilitre: the start plus all that's lifted equals what's
+  served, spilled and left. The taps never get more than they want, and only get less if the roof
+  runs empty.
+- Both houses are given the same events in every second, whatever either pump does, and so their
+  taps want the same litres.
+- The replacement is given its own house's inputs, and the orders that it hands back to that house
+  keep all the rules above.
+
 Three more things are proved:
-- Neither command plays a history of more than 3660 days.
+- Neither `simulate` nor `replay` plays a history of more than 3660 days.
 - Each reason that the new controller gives for being off is true.
 - Lining up the two timelines keeps what each pump does in every second. A second counts as a
   disagreement exactly when only one pump runs, or the two run from different sources.
@@ -114,4 +197,10 @@ comparison, and that it looks no further ahead than a simulation asked, on every
 - That twice the days or the noise take about twice the work, even with a stuck switch or a fault
   that nobody resets. A cause that builds up over days can take far more.
 - That exactly 3660 days are allowed, and which line a longer history is refused at.
-- The simulated house, reading and writing histories, the chart, the options and the exit codes.
+- That a trial has the days of its diary, or those of `simulate` with the same old pump, and that it
+  lasts 3660 days at most.
+- That both controllers act the same a second at a time, as in a trial, as with a whole history.
+- The rest of the house, such as its floats, its rates and that its pump does as it's ordered, and
+  a trial's times, counts and split between the sources. They're compared with a plain model.
+- Reading and writing histories, reading diaries, the chart, the layout of a trial's report, the
+  options and the exit codes.
