@@ -55,12 +55,12 @@ None.
 - A history has to end with a wait, unless it's empty, and can't undo a change before the next wait.
 - Only a whole day gets a chart. A column is 20 minutes, and shows the last source used in it.
 - A seed's days are drawn from the same random numbers as the old house's bounces. So a change to
-  the old pump would change the later days, for both houses alike. The replacement can't affect them.
+  the old pump would change the later days, for both houses alike. The new pump can't affect them.
 - In each second the floats move, the controller decides, the pump lifts, the roof spills what
   doesn't fit, and only then do the taps draw, deliveries arrive and the borewell recharge.
 - A line is dry to its controller when its source holds less than a second's pumping. Whatever is
   there is still lifted, so an emptied borewell gets a fault without any "pumping dry".
 - A diary has to end with a wait too, unless it's empty. A rate, a level or anything else that's
-  changed twice before a wait is refused at the first of those lines. A line that says what's already
-  so isn't a change.
+  changed twice before a wait is refused at the first of those lines. A line that says what's
+  already so isn't a change.
 - A diary's numbers are plain digits, with no sign, point or commas.
