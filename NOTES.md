@@ -1,7 +1,12 @@
 # Notes
 
 ## Open questions
-None.
+- Should a press during a fill give it a fresh 40 minutes? The top-up ticket counts them "from the
+  press", but rule 7 limits a fill to 40, and that count has always been kept through resets. Rule 7
+  wins, so the fill goes on with the time that it has left, and the press isn't saved for later.
+  Otherwise presses could keep the pump running with no rest, into a roof whose full switch is
+  stuck. The cost is that a press late in a fill may leave the roof short of full, until someone
+  presses again.
 
 ## Rules that must always hold
 1. The pump never runs while its source reads empty or the roof tank reads full.
@@ -16,6 +21,9 @@ None.
    what's served, spilled and left.
 10. Both houses of a trial get the same days, whatever either pump does.
 11. The replacement keeps every one of its rules in its own house too.
+12. A press of reset gets a roof that doesn't read full topped up, as soon as the pump may run, and
+    within rule 7.
+13. One press begins one fill at most, however long it's held.
 
 ## Other rules
 - The pump's rules bind only the replacement. The old controller breaks rules 3, 4 and 8, in the
@@ -45,13 +53,19 @@ None.
 - A reduced history is of switch contacts and not of water, so a tank may empty in seconds there.
 - A roof that reads both low and full is taken as full.
 - A fill's 2,400th pumped second ends it, even if a cut follows at once. The stop is a "run limit".
-- The next fill begins when the roof reads low, which may be at once, though the pump still stops
-  and rests. It has a fresh 40 minutes. Reading low during a fill doesn't renew them.
+- The next fill begins when the roof reads low or reset is pressed, which may be at once, though the
+  pump still stops and rests. It has a fresh 40 minutes. Reading low during a fill doesn't renew
+  them, and nor does a press.
 - Changing source stops the pump, so it takes a rest. So does a run that a cut ends.
 - A source's count of dry seconds only returns to zero when water is seen to flow from it, or when
   it gets its fault. The reset button doesn't change it, and nor does a new fill.
-- The reset button does nothing while the power is off.
-- Holding reset down doesn't keep a dry pump running. It stops after 30 seconds, and takes its rest.
+- A press counts in the first second with power in which the button is down. There's no other until
+  it has been up with the power on, so holding it through a cut is still one press.
+- A press that comes and goes during a cut does nothing.
+- A press begins no fill if the roof reads full in that second, and isn't saved for later. Before
+  the switches settle the roof doesn't read full, so a fill begins, and ends if it then does.
+- Holding reset down clears faults in every second with power, but doesn't keep a dry pump running.
+  It stops after 30 seconds, and takes its rest.
 - A history has to end with a wait, unless it's empty, and can't undo a change before the next wait.
 - Only a whole day gets a chart. A column is 20 minutes, and shows the last source used in it.
 - A seed's days are drawn from the same random numbers as the old house's bounces. So a change to
