@@ -15,8 +15,8 @@ The last of those prints this, in part. U is the underground tank and B is the b
                 00       03       06       09       12       15       18       21
       no power  ..................xxxxx....xxxxxxxxxxxxxxx.......................xxx....
       old pump  ....................UU.UBB..............................BBB.............
-      new pump  ....................UUUUU...............................BBB.............
-      disagree  ....................!!!!!!..............................................
+      new pump  ....................UUUUU.....................BBB.......BBB......BBBB...
+      disagree  ....................!!!!!!....................!!!................!!!!...
 
                 old                         new
       07:10:40  stops: no power             stops: no power

@@ -30,9 +30,10 @@ const no_faults = BySource { underground: false, borewell: false }
 data Saved {
   faults: BySource<Bool> = no_faults,
   dry_seconds: BySource<Int> = BySource { underground: 0, borewell: 0 },  // since flow or a fault
-  is_filling: Bool = false,  // the roof has read low, and the pump hasn't yet filled it
+  is_filling: Bool = false,  // a low roof or a press called for water, and that isn't over yet
   fill_seconds: Int = 0,  // pumped since the latest fill began, from both sources
   rest_owed: Int = 0,  // before the next run. It's charged as the pump runs, and not when it stops.
+  was_reset_down: Bool = false,  // in the last second with power, so a cut doesn't make a new press
 }
 
 // All that the controller remembers. It's apart from Controller, whose claims don't hold partway
@@ -57,6 +58,7 @@ pub type Controller {
   claim @memory.saved.rest_owed == max(past.required_rest(@seconds) - past.rest_taken(@seconds), 0)
   claim @memory.saved.is_filling == past.is_filling(@seconds)
   claim @memory.saved.fill_seconds == past.pumped_in_fill(@seconds)
+  claim @memory.saved.was_reset_down == past.is_reset_down(@seconds)
   claim @memory.reached_limit
     == (past.pump(@seconds) is not none and past.pumped_in_fill(@seconds) == 2400)
   claim @memory.mains_wait_left == max(past.unsteady_seconds_left(@seconds), 0)
@@ -79,8 +81,9 @@ pub type Controller {
   // No run lasts more than 40 minutes, and nor do all of a fill's runs together.
   claim past.current_run(@seconds) <= past.pumped_in_fill(@seconds) <= 2400
 
-  // So even if it never reads full, the roof gets 40 minutes of water at most once it isn't low.
-  claim past.pumped_since_low(@seconds) <= past.pumped_in_fill(@seconds)
+  // So even if it never reads full, the roof gets 40 minutes of water at most after it last read
+  // low or reset was last pressed, however long the button is held.
+  claim past.pumped_since_call(@seconds) <= past.pumped_in_fill(@seconds)
 
   // No source grinds on past its 30th dry second, even if reset is held down.
   claim every source: Source { past.dry_seconds(@seconds, source) < 30 }
@@ -158,8 +161,9 @@ pub fn Controller.tick(edit self, panel: Panel) -> Status {
     result is :running(_)
   }
 
-  // It also goes on with a fill that a cut or a change of source broke off, low roof or not.
-  spec is_wanted = past.needs_water(past.is_filling(old @seconds), panel.readings)
+  // Low roof or not, it also starts at a press, and goes on with a fill that was broken off.
+  spec is_press = panel.reset_pressed and not past.is_reset_down(old @seconds)
+  spec is_wanted = past.needs_water(past.is_filling(old @seconds) or is_press, panel.readings)
   claim if is_wanted
       and (past.can_use(@seconds, :underground) or past.can_use(@seconds, :borewell))
       and past.may_start(old @seconds) {
@@ -200,10 +204,13 @@ fn Memory.observe(edit self, panel: Panel) {
     }
   }
 
-  readings = panel.readings else return
-  if readings.roof_full {
+  is_press = panel.reset_pressed and not @saved.was_reset_down
+  @saved.was_reset_down = panel.reset_pressed
+
+  // A fill in progress keeps its count, or presses could keep the pump running without limit.
+  if panel.readings?.roof_full == true {
     @saved.is_filling = false
-  } else if readings.roof_low and not @saved.is_filling {
+  } else if (is_press or panel.readings?.roof_low == true) and not @saved.is_filling {
     @saved.is_filling = true
     @saved.fill_seconds = 0
   }
@@ -251,7 +258,7 @@ fn Memory.count_second(edit self, source: Source?) {
     @saved.fill_seconds += 1
     @saved.rest_owed = max(@run_seconds.ceil_div(2), min_rest_seconds)
 
-    // After so long the full switch may be stuck, so don't go on unless the roof reads low again.
+    // After so long the full switch may be stuck, so don't go on without a new call for water.
     @reached_limit = @saved.fill_seconds >= max_fill_seconds
     if @reached_limit { @saved.is_filling = false }
   } else {

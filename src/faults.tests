@@ -82,8 +82,13 @@ test "a reset works before the switches settle, and a cut doesn't bring the faul
   (version, line) = (each(Version.all), each(Line.all))
   filled = "roof not low; roof full; wait 1m; roof not full"
   reset = "{flicker}; reset pressed; wait 1s; reset released; {flicker}"
+  ending = match version {
+    :older => "idle 1h4s, {line.name} 1m"
+    :newer => "mains_wait 1m57s, {line.name} 40m, run_limit 1s, idle 18m6s, resting 1m"  // a top-up
+  }
+
   expect version.play("{line.faulted()}; {filled}; {reset}; wait 1h; roof low; wait 1m7s")
-    .ends_with("unsettled 1s, no_power 1s, unsettled 3s, idle 1h4s, {line.name} 1m")
+    .ends_with("unsettled 1s, no_power 1s, unsettled 3s, {ending}")
 }
 
 test "a line that's still dry after a reset gets 30 seconds, and another fault" {

@@ -38,8 +38,8 @@ test "simulate prints the day that README.md shows" with scenarios {
   chart = """
       no power  ..................xxxxx....xxxxxxxxxxxxxxx.......................xxx....
       old pump  ....................UU.UBB..............................BBB.............
-      new pump  ....................UUUUU...............................BBB.............
-      disagree  ....................!!!!!!..............................................
+      new pump  ....................UUUUU.....................BBB.......BBB......BBBB...
+      disagree  ....................!!!!!!....................!!!................!!!!...
     """
   with_tool(() => {
     outcome = run_command("simulate --days 1 --seed 5")

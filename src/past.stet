@@ -100,11 +100,25 @@ pub spec fn can_use(seconds: [Second], source: Source) -> Bool {
   }
 }
 
-// A fill begins when the roof reads low, and ends when it reads full or has had 40 minutes of
-// pumping. Nothing else ends it: not a cut, a fault or a change of source.
+// Whether the reset button was down in the latest second that had power.
+pub spec fn is_reset_down(seconds: [Second]) -> Bool {
+  last = seconds.last() else return false
+  match last {
+    :powered(panel, _) => panel.reset_pressed
+    :unpowered => is_reset_down(seconds[..seconds.size - 1])
+  }
+}
+
+// Whether a press counts in the latest second.
+pub spec fn is_press(seconds: [Second]) -> Bool {
+  is_reset_down(seconds) and not is_reset_down(seconds[..seconds.size - 1])
+}
+
+// A fill begins when the roof reads low or at a press, and ends when it reads full or has had 40
+// minutes of pumping. Nothing else ends it: not a cut, a fault, a press or a change of source.
 pub spec fn is_filling(seconds: [Second]) -> Bool {
   if seconds.size == 0 or pumped_in_fill(seconds) >= 2400 { return false }
-  needs_water(is_filling(seconds[..seconds.size - 1]), readings(seconds))
+  needs_water(is_filling(seconds[..seconds.size - 1]) or is_press(seconds), readings(seconds))
 }
 
 // How long the pump has run since the latest fill began, from both sources together.
@@ -113,21 +127,22 @@ pub spec fn pumped_in_fill(seconds: [Second]) -> Int {
 
   if seconds.size == 0 { return 0 }
   earlier = seconds[..seconds.size - 1]
-  begins_fill = not is_filling(earlier) and needs_water(false, readings(seconds))
+  begins_fill = not is_filling(earlier) and needs_water(is_press(seconds), readings(seconds))
   so_far = if begins_fill { 0 } else { pumped_in_fill(earlier) }
   if pump(seconds) is none { so_far } else { so_far + 1 }
 }
 
-// How long the pump has run since the roof last read low. This knows nothing of fills.
-pub spec fn pumped_since_low(seconds: [Second]) -> Int {
-  if seconds.size == 0 or readings(seconds)?.roof_low == true { return 0 }
-  so_far = pumped_since_low(seconds[..seconds.size - 1])
+// How long the pump has run since the last low reading or press. This knows nothing of fills.
+pub spec fn pumped_since_call(seconds: [Second]) -> Int {
+  if seconds.size == 0 or readings(seconds)?.roof_low == true or is_press(seconds) { return 0 }
+  so_far = pumped_since_call(seconds[..seconds.size - 1])
   if pump(seconds) is none { so_far } else { so_far + 1 }
 }
 
-pub spec fn needs_water(was_filling: Bool, filtered: Switches?) -> Bool {
-  switches = filtered else return was_filling
-  not switches.roof_full and (was_filling or switches.roof_low)
+// Water is asked for by a fill that's in progress, or by a press.
+pub spec fn needs_water(is_asked_for: Bool, filtered: Switches?) -> Bool {
+  switches = filtered else return is_asked_for
+  not switches.roof_full and (is_asked_for or switches.roof_low)
 }
 
 // Whether that's a true reason for the pump to be off in the latest second. Several may be.
@@ -156,7 +171,7 @@ pub spec fn bears_out(seconds: [Second], reason: Reason) -> Bool {
 pub spec fn keeps_rules(seconds: [Second]) -> Bool {
   if seconds.size == 0 { return true }
   earlier = seconds[..seconds.size - 1]
-  is_wanted = needs_water(is_filling(earlier), readings(seconds))
+  is_wanted = needs_water(is_filling(earlier) or is_press(seconds), readings(seconds))
   may_go_on = pump(earlier) == best_source(seconds) and pumped_in_fill(earlier) < 2400
   due = if is_wanted and (may_go_on or may_start(earlier)) { best_source(seconds) } else { none }
   pump(seconds) == due and keeps_rules(earlier)

@@ -34,7 +34,7 @@ table Interruption | steps: Str {
   fault_and_reset  | "underground line dry; wait 1m; underground line primed; reset pressed"
 }
 
-test "a full switch that's stuck open gets just 40 minutes, however they're interrupted" (
+test "a full switch that's stuck open gets just 40 minutes a fill, however they're interrupted" (
   interruptions: List<(Pause, Interruption)>,
 ) {
   var steps = "roof low; wait 4s; roof not low"
@@ -42,8 +42,18 @@ test "a full switch that's stuck open gets just 40 minutes, however they're inte
     steps.add("; wait {pause.seconds}s; {interruption.steps}; wait 1s; reset released")
   }
 
-  pumps = helpers.pump_by_second(play(helpers.history_of("{steps}; wait 3h")))
-  expect pumps.count(pump => pump is not none) == 2400
+  history = helpers.history_of("{steps}; wait 3h")
+  pumps = helpers.pump_by_second(play(history))
+
+  // A press only brings another 40 minutes once all the earlier ones have been pumped.
+  var allowed = 2400, pumped = 0, now = 0
+  for span in history.spans {
+    if span.inputs.reset_pressed and pumped == allowed { allowed += 2400 }
+    pumped += pumps[now..now + span.seconds].count(pump => pump is not none)
+    now += span.seconds
+  }
+
+  expect pumped == allowed
 }
 
 // After these steps a fill has a minute left, which it starts on in the next second.
@@ -139,6 +149,69 @@ test "a rest is put on hold during a cut" {
 test "it waits for 2 minutes of unbroken power" {
   expect timeline_of("roof low; {flicker}; wait 90s; {flicker}; wait 3m")
     .ends_with("mains_wait 1m27s, no_power 1s, unsettled 3s, mains_wait 1m57s, underground 1m")
+}
+
+const press = "reset pressed; wait 1s; reset released"
+
+test "a press tops up a roof that isn't low, until it's full or has had 40 minutes" {
+  expect timeline_of("wait 1m; {press}; wait 9m59s; roof full; wait 1m")
+    == "unsettled 3s, idle 57s, underground 10m7s, roof_full 53s"
+  expect timeline_of("wait 1m; {press}; wait 1h40m")
+    == "unsettled 3s, idle 57s, underground 40m, run_limit 1s, idle 1h"
+}
+
+test "a top-up waits for settled switches, steady power, its rest and a usable source" {
+  expect timeline_of("{press}; wait 1m2s") == "unsettled 3s, underground 1m"
+  expect timeline_of("{flicker}; {press}; wait 2m59s")
+    == "no_power 1s, unsettled 3s, mains_wait 1m57s, underground 1m"
+  expect timeline_of("{press}; wait 50m2s; {press}; wait 10m59s")
+    == "unsettled 3s, underground 40m, run_limit 1s, idle 9m59s, resting 10m, underground 1m"
+  expect timeline_of(
+    "underground empty; borewell empty; wait 3s; {press}; wait 59m52s; borewell not empty; wait 1m"
+  ) == "unsettled 3s, no_source 1h, borewell 53s"
+}
+
+test "a top-up goes on after a cut, with the time that it has left" {
+  expect timeline_of("{press}; wait 10m2s; power off; wait 5h; power on; wait 1h35m1s").ends_with(
+    "10m, no_power 5h, unsettled 3s, resting 4m57s, underground 30m, run_limit 1s, idle 1h"
+  )
+}
+
+test "a press isn't saved for later if the roof reads full, then or when the switches settle" {
+  (before, button) = (each("wait 1s", "wait 1m"), each(press, "reset pressed"))
+  timeline = timeline_of("roof full; {before}; {button}; wait 1m; roof not full; wait 1h7s")
+  expect timeline.ends_with("idle 1h") and not timeline.contains("underground")
+}
+
+test "holding the button is one press, until it has been up with the power on" {
+  held = "reset pressed; wait 2h"
+  cut = each(flicker, "power off; reset released; wait 1m; reset pressed; wait 1m; power on")
+  expect timeline_of(held) == "unsettled 3s, underground 40m, run_limit 1s, idle 1h19m56s"
+  expect timeline_of("{held}; {cut}; wait 1h3s").ends_with("unsettled 3s, idle 1h")
+  expect timeline_of("{held}; reset released; wait 1s; reset pressed; wait 1m")
+    .ends_with("idle 1h19m57s, underground 1m")
+}
+
+test "a press during a cut only counts if the button is still down when the power returns" {
+  cut = "wait 1m; power off; reset pressed; wait 1m"
+  expect timeline_of("{cut}; reset released; power on; wait 3m")
+    .ends_with("no_power 1m, unsettled 3s, idle 2m57s")
+  expect timeline_of("{cut}; power on; wait 1s; reset released; wait 2m59s")
+    .ends_with("no_power 1m, unsettled 3s, mains_wait 1m57s, underground 1m")
+}
+
+test "a press during a fill doesn't renew its limit, and isn't saved for later" {
+  begun = each("roof low; wait 4s; roof not low", "wait 3s; {press}")
+  button = each(press, "reset pressed; wait 1s")
+  expect timeline_of("{begun}; wait 39m58s; {button}; wait 1h1s")
+    == "unsettled 3s, underground 40m, run_limit 1s, idle 1h"
+  expect timeline_of("{nearly_spent}; {flicker}; {button}; wait 1h3m")
+    .ends_with("underground 1m, run_limit 1s, idle 1h")
+}
+
+test "a press just after a fill's last second begins another, which waits for a whole rest" {
+  expect timeline_of("{press}; wait 40m2s; {press}; wait 1h")
+    .ends_with("underground 40m, run_limit 1s, resting 19m59s, underground 40m, run_limit 1s")
 }
 
 type Breach = no_power | empty_or_full | fault_ignored | short_rest | needless_borewell
