@@ -4,6 +4,7 @@ import ./notation
 import ./timeline { Source, Stretch }
 
 pub const flicker = "power off; wait 1s; power on"
+pub const press = "reset pressed; wait 1s; reset released"
 
 // Reads steps with semicolons between them.
 pub fn history_of(steps: Str) -> History { notation.parse(steps.replace(";", "\n")) }

@@ -1,6 +1,6 @@
 // These tests run the real main, and the real C code, on a simulated machine.
 import server/scenarios { CommandResult, run_command }
-import ./helpers { flicker }
+import ./helpers { flicker, press }
 
 fn with_tool(scene: fn()) { scenarios.run(main, autostart: false, scene) }
 
@@ -544,4 +544,151 @@ test "a trial has a simulation's options, and its defaults" with scenarios {
   with_tool(() => {
     expect run_command("trial{options}") == CommandResult { stdout }
   })
+}
+
+test "a press tops up a roof that isn't low" with scenarios {
+  steps = "wait 1m; {press}; wait 10m; roof full; wait 5m"
+  expected = """
+    Day 1
+                old                         new
+      00:00:00  off: switches not settled   off: switches not settled
+      00:01:00  off: no fill in progress    starts: underground             #1
+      00:11:08  off: roof full              stops: roof full
+
+    1 disagreement, reduced to 1 history.
+
+    Old off: no fill in progress. New starts: underground.
+      #1 on day 1 at 00:01:00, for 10m8s
+          wait 3s
+          reset pressed
+          wait 1s
+
+    """
+  expect_replay(steps, expected)
+}
+
+test "a press at a full roof isn't saved for later, though it's held" with scenarios {
+  steps =
+    "roof full; wait 1m; reset pressed; wait 1m; roof not full; wait 10m; reset released; wait 10m"
+  expected = """
+    Day 1
+                old                         new
+      00:00:00  off: switches not settled   off: switches not settled
+
+    The controllers never disagree.
+
+    """
+  expect_replay(steps, expected)
+}
+
+test "a held button gets one fill" with scenarios {
+  steps = "wait 1m; reset pressed; wait 2h"
+  expected = """
+    Day 1
+                old                         new
+      00:00:00  off: switches not settled   off: switches not settled
+      00:01:00  off: no fill in progress    starts: underground             #1
+      00:41:00  off: no fill in progress    stops: run limit
+
+    1 disagreement, reduced to 1 history.
+
+    Old off: no fill in progress. New starts: underground.
+      #1 on day 1 at 00:01:00, for 40m
+          wait 3s
+          reset pressed
+          wait 1s
+
+    """
+  expect_replay(steps, expected)
+}
+
+test "a press that comes and goes during a cut does nothing" with scenarios {
+  steps = "wait 1m; power off; wait 10s; {press}; wait 10s; power on; wait 10m"
+  expected = """
+    Day 1
+                old                         new
+      00:00:00  off: switches not settled   off: switches not settled
+
+    The controllers never disagree.
+
+    """
+  expect_replay(steps, expected)
+}
+
+test "a press just after a cut waits for steady power, and chooses its source" with scenarios {
+  steps = "underground empty; wait 1m; power off; wait 10s; power on; wait 1s; {press}; wait 10m"
+  expected = """
+    Day 1
+                old                         new
+      00:00:00  off: switches not settled   off: switches not settled
+      00:03:10  off: no fill in progress    starts: borewell                #1
+
+    1 disagreement, reduced to 1 history.
+
+    Old off: no fill in progress. New starts: borewell.
+      #1 on day 1 at 00:03:10, for 8m2s
+          underground empty
+          wait 2s
+          reset pressed
+          wait 2s
+
+    """
+  expect_replay(steps, expected)
+}
+
+test "a press just after a fill waits for the pump's rest" with scenarios {
+  filled = "roof low; wait 1m; roof not low; wait 9m; roof full; wait 1m; roof not full"
+  steps = "{filled}; wait 1m; {press}; wait 10m"
+  expected = """
+    Day 1
+                old                         new
+      00:00:00  off: switches not settled   off: switches not settled
+      00:00:03  starts: underground         starts: underground
+      00:10:07  stops: roof full            stops: roof full
+      00:15:09  off: no fill in progress    starts: underground             #1
+
+    1 disagreement, reduced to 1 history.
+
+    Old off: no fill in progress. New starts: underground.
+      #1 on day 1 at 00:15:09, for 6m52s
+          wait 3s
+          reset pressed
+          wait 1s
+
+    """
+  expect_replay(steps, expected)
+}
+
+test "a top-up before a shutdown keeps the replacement's taps running" with scenarios {
+  input = """
+    # Before a shutdown
+    roof holds 400
+    reset pressed
+    wait 1s
+    reset released
+    wait 30m
+    power off
+    taps 50
+    wait 5h
+    power on
+    wait 1h
+    """
+  expected = """
+                                    old            new
+    litres at start             400.000        400.000
+    litres underground         1003.500       1003.500
+    litres borewell             107.700        420.000
+    litres wanted              1080.000       1080.000
+    litres served               579.850       1080.000
+    litres spilled                0.000          0.000
+    litres at end               931.350        743.500
+    pumping                       43m9s          1h30s
+    pumping dry                      0s             0s
+    starts                            2              3
+    faults                            0              0
+    taps short                 2h46m43s             0s
+      day 1                    2h46m43s             0s
+
+    """
+  expect_trial(input, expected)
 }

@@ -1,4 +1,4 @@
-import ./helpers { Pause, flicker }
+import ./helpers { Pause, flicker, press }
 import ./inputs { Signal }
 import ./simulation
 import ./timeline { Source }
@@ -150,8 +150,6 @@ test "it waits for 2 minutes of unbroken power" {
   expect timeline_of("roof low; {flicker}; wait 90s; {flicker}; wait 3m")
     .ends_with("mains_wait 1m27s, no_power 1s, unsettled 3s, mains_wait 1m57s, underground 1m")
 }
-
-const press = "reset pressed; wait 1s; reset released"
 
 test "a press tops up a roof that isn't low, until it's full or has had 40 minutes" {
   expect timeline_of("wait 1m; {press}; wait 9m59s; roof full; wait 1m")
