@@ -82,8 +82,15 @@ pub type Controller {
   claim past.current_run(@seconds) <= past.pumped_in_fill(@seconds) <= 2400
 
   // So even if it never reads full, the roof gets 40 minutes of water at most after it last read
-  // low or reset was last pressed, however long the button is held.
+  // low or reset was last pressed.
   claim past.pumped_since_call(@seconds) <= past.pumped_in_fill(@seconds)
+
+  // A button that's held or jammed gets no more than that either, however many cuts there are.
+  claim past.pumped_while_held(@seconds)
+    <= if past.is_reset_down(@seconds) { past.pumped_in_fill(@seconds) } else { 0 }
+
+  // A press is never forgotten, however long the pump has to wait.
+  claim if past.is_press_unanswered(@seconds) { past.is_filling(@seconds) }
 
   // No source grinds on past its 30th dry second, even if reset is held down.
   claim every source: Source { past.dry_seconds(@seconds, source) < 30 }
@@ -168,6 +175,19 @@ pub fn Controller.tick(edit self, panel: Panel) -> Status {
       and (past.can_use(@seconds, :underground) or past.can_use(@seconds, :borewell))
       and past.may_start(old @seconds) {
     result is :running(_)
+  }
+
+  // A press is only left waiting while there's no usable source, or the pump may not start.
+  claim if past.is_press_unanswered(@seconds) {
+    not (past.can_use(@seconds, :underground) or past.can_use(@seconds, :borewell))
+      or not past.may_start(old @seconds)
+  }
+
+  // A press with no fill in progress gets the whole 40 minutes. One during a fill gives none back.
+  spec pumped_now = if result is :running(_) { 1 } else { 0 }
+  claim if is_press and is_wanted {
+    past.pumped_in_fill(@seconds) - pumped_now
+      == if past.is_filling(old @seconds) { past.pumped_in_fill(old @seconds) } else { 0 }
   }
 
   // With no fill in progress, the pump stays off.

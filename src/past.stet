@@ -139,6 +139,24 @@ pub spec fn pumped_since_call(seconds: [Second]) -> Int {
   if pump(seconds) is none { so_far } else { so_far + 1 }
 }
 
+// How long the pump has run since the roof last read low, or the button was last up with the power
+// on. This knows nothing of fills or presses.
+pub spec fn pumped_while_held(seconds: [Second]) -> Int {
+  last = seconds.last() else return 0
+  if last is :powered(panel, _) and not panel.reset_pressed { return 0 }
+  if readings(seconds)?.roof_low == true { return 0 }
+  so_far = pumped_while_held(seconds[..seconds.size - 1])
+  if pump(seconds) is none { so_far } else { so_far + 1 }
+}
+
+// Whether there's been a press, and from then on the pump hasn't run and the roof hasn't read full.
+// This knows nothing of fills.
+pub spec fn is_press_unanswered(seconds: [Second]) -> Bool {
+  if seconds.size == 0 or pump(seconds) is not none { return false }
+  if readings(seconds)?.roof_full == true { return false }
+  is_press(seconds) or is_press_unanswered(seconds[..seconds.size - 1])
+}
+
 // Water is asked for by a fill that's in progress, or by a press.
 pub spec fn needs_water(is_asked_for: Bool, filtered: Switches?) -> Bool {
   switches = filtered else return is_asked_for
