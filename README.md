@@ -34,6 +34,25 @@ The last of those prints this, in part. U is the underground tank and B is the b
 
 A simulated year takes about 20 seconds. `--days` can be at most 3660.
 
+## Topping up the roof
+Before a shutdown, press the reset button beside the pump. That clears both faults, and the
+replacement also fills the roof, even if it isn't low. The old controller only clears faults.
+
+- The pump starts at once if it may. As in any fill, it first needs settled switches, its rest,
+  2 minutes of unbroken power and a usable source. It stops at full, or after 40 minutes of pumping.
+- A press while the roof reads full begins nothing, then or later. Nor does one that comes and goes
+  during a cut.
+- Holding the button is one press, even through a cut. For another, let go while the power is on.
+- A press during a fill adds no time to it. If that fill's 40 minutes run out before the roof is
+  full, press again.
+
+This shows a top-up:
+
+    printf 'wait 1m\nreset pressed\nwait 1s\nreset released\nwait 10m\n' | tmp/main replay
+
+Simulated days have a press before bed and after each airlock, so `simulate` lists those top-ups as
+disagreements.
+
 ## Replaying a history
 `replay` reads a reduced history, or one of your own, from standard input.
 
@@ -135,10 +154,11 @@ minutes. Pumping for 30 seconds with no flow gives that source a fault, until re
 | | Old (firmware/pumpctl.c) | New (src/controller.stet) |
 |-|-|-|
 | Source | Once on the borewell, stays there for the fill if it can | Goes back to the underground tank as soon as it's usable |
+| A press of reset | Clears both faults | Also begins a fill, unless the roof reads full or one is in progress |
 | The 40 minutes | For each run | For each fill, from both sources together, through cuts, rests, faults and resets |
 | The 30 dry seconds | In one run | Added up for each source, through every stop, until it gives water |
 | Rest | 10 minutes | Half as long as the latest run, and at least 3 minutes |
-| Kept through a cut | Faults, and run time, which counts toward the next run | Faults, dry seconds, the rest that's owed, and a fill in progress with its pumping time |
+| Kept through a cut | Faults, and run time, which counts toward the next run | Faults, dry seconds, the rest that's owed, a fill in progress with its pumping time, and whether reset was down |
 | When power returns | Starts at once if the roof reads low | Waits for 2 minutes of unbroken power |
 
 ## Limits
@@ -159,9 +179,14 @@ fails. They're judged by a record of its inputs and its pump (src/past.stet), an
   were, or within 2 minutes of a cut.
 - The borewell only runs while the underground tank reads empty or has a fault.
 - All of a fill's runs add up to 40 minutes at most, and a cut gives none of that time back. So even
-  with the full switch stuck open, the roof gets no more than that after it last read low.
-- The pump only runs during a fill. That begins when the roof reads low, and only ends when it reads
-  full or has had its 40 minutes, so it outlasts a cut or a change of source.
+  with the full switch stuck open, the roof gets no more than that after it last read low or reset
+  was last pressed.
+- The pump only runs during a fill. That begins when the roof reads low or at a press, and only ends
+  when it reads full or has had its 40 minutes, so it outlasts a cut or a change of source.
+- After a press, the pump runs as soon as it may, unless the roof reads full first. The press gets a
+  whole 40 minutes if no fill is in progress, and otherwise what that fill has left.
+- One press begins one fill at most. While the button is held and the roof doesn't read low, the
+  pump runs for 40 minutes at most, however many cuts there are.
 - During a fill, a rested pump with steady power and a usable source starts, and runs on until one
   of the rules above stops it.
 
