@@ -167,28 +167,28 @@ minutes. Pumping for 30 seconds with no flow gives that source a fault, until re
 - Reducing a disagreement whose cause built up over days or weeks can take minutes.
 
 ## What's proved
-These hold in every second of the replacement's timeline, whatever it reads and whenever the power
-fails. They're judged by a record of its inputs and its pump (src/past.stet), and not by its memory.
-- The pump never runs while its source reads empty or has a fault, while the roof reads full, or
-  without power or readings.
-- A source gets a fault at the 30th dry second that's seen since it last gave water or got a fault,
-  and at no other time. No cut, stop or reset gives a counted second back. A pumped second's flow is
-  seen in the next one, so the last second before a cut neither adds to the count nor clears it.
-- A power cut never clears a fault. The reset button clears both, if the power is on.
-- The pump never starts until it has had its whole rest, with power on, however many cuts there
-  were, or within 2 minutes of a cut.
+These rules hold for the replacement in every second, whenever the power fails. They're about what
+the switches read, and not the water itself. The filter takes 8 seconds to believe a change, and it
+believes a stuck switch, so the roof can still overflow or run empty.
+- The pump never runs without power or settled switches, while the roof reads full, or while its
+  source reads empty or has a fault.
 - The borewell only runs while the underground tank reads empty or has a fault.
-- All of a fill's runs add up to 40 minutes at most, and a cut gives none of that time back. So even
-  with the full switch stuck open, the roof gets no more than that after it last read low or reset
-  was last pressed.
-- The pump only runs during a fill. That begins when the roof reads low or at a press, and only ends
-  when it reads full or has had its 40 minutes, so it outlasts a cut or a change of source.
-- After a press, the pump runs as soon as it may, unless the roof reads full first. The press gets a
-  whole 40 minutes if no fill is in progress, and otherwise what that fill has left.
+- A source gets a fault at its 30th dry second since it last gave water or got a fault, and at no
+  other time. No cut, stop or reset lowers that count. The last second before a cut isn't counted,
+  wet or dry, since flow is only seen a second later.
+- A power cut never clears a fault. With the power on, the reset button clears both, except a fault
+  that's raised in that same second.
+- The pump never starts before its whole rest is over, or within 2 minutes of the power returning.
+  Only time with power counts as rest.
+- The pump only runs during a fill. A fill begins when the roof reads low or reset is pressed. It
+  ends when the roof reads full or after 40 minutes of pumping, and nothing else ends it.
+- All of a fill's runs share those 40 minutes, and no cut or press gives any back. So even with the
+  full switch stuck open, the pump runs for 40 minutes at most after the last low reading or press.
+- During a fill, the pump runs whenever the rules above allow it.
+- After a press, the pump runs as soon as it may, unless the roof reads full first. That may not fill
+  the roof: if a fill was in progress, the press only gets the time that's left, which may be seconds.
 - One press begins one fill at most. While the button is held and the roof doesn't read low, the
   pump runs for 40 minutes at most, however many cuts there are.
-- During a fill, a rested pump with steady power and a usable source starts, and runs on until one
-  of the rules above stops it.
 
 These are proved of every trial:
 - Each roof's water adds up, to the millilitre: the start plus all that's lifted equals what's
@@ -196,18 +196,18 @@ These are proved of every trial:
   runs empty.
 - Both houses are given the same events in every second, whatever either pump does, and so their
   taps want the same litres.
-- The replacement is given its own house's inputs, and the orders that it hands back to that house
-  keep all the rules above.
+- The replacement's orders to its own house keep all the rules above, for the readings that it gets.
+  That those readings follow that house's switches is only tested.
 
 Three more things are proved:
 - Neither `simulate` nor `replay` plays a history of more than 3660 days.
-- Each reason that the new controller gives for being off is true.
+- Each reason that the replacement gives for being off is true.
 - Lining up the two timelines keeps what each pump does in every second. A second counts as a
   disagreement exactly when only one pump runs, or the two run from different sources.
 
-The proofs begin with what the C code hands over, and end before the report is written. They don't
-rule out a panic. That the C code answers for as many seconds as it was given is checked on every
-comparison, and that it looks no further ahead than a simulation asked, on every preview.
+The proofs leave out the C code and the printed report, and don't rule out a panic. That the C code
+answers for the whole of a history, and never looks further ahead than it's asked, is checked as the
+program runs.
 
 ## What's only tested
 - All of the C code: the old controller, the filter, and the wiring in src/firmware.c, through which
@@ -225,7 +225,8 @@ comparison, and that it looks no further ahead than a simulation asked, on every
 - That a trial has the days of its diary, or those of `simulate` with the same old pump, and that it
   lasts 3660 days at most.
 - That both controllers act the same a second at a time, as in a trial, as with a whole history.
-- The rest of the house, such as its floats, its rates and that its pump does as it's ordered, and
-  a trial's times, counts and split between the sources. They're compared with a plain model.
+- The rest of the house, such as its floats, its rates, that only a brimming roof spills and that
+  its pump does as it's ordered, and a trial's times, counts and split between the sources. They're
+  compared with a plain model.
 - Reading and writing histories, reading diaries, the chart, the layout of a trial's report, the
   options and the exit codes.
