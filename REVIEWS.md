@@ -76,3 +76,57 @@ Each of these follows the rules as they're written, and could hurt the household
 5. **Runs of one second never raise a fault.** After `roof holds 100; underground line dry; wait 4s`,
    give `power off; wait 1s; power on; wait 181s` 100 times. The replacement starts dry 101 times, and
    never tries the borewell. This needs cuts timed to the second.
+
+## 2027-01-08, second review, at 930cac9
+One new bug, of speed, and no wrong answer. The code is unchanged, so bugs 1 and 2 stand, and the
+numbers below go on from those above.
+
+### What was tried
+- A simulated year for each of 30 seeds, among them 0, -1 and both ends of the range. The charts and
+  the lists of disagreements matched the timelines. `trial` gave the old pump the same pumping time,
+  starts and faults as `simulate`, in about a third of the time or less.
+- The charts of 400 histories with changes within seconds of a column's edge or of midnight.
+- 327 reduced histories, from a year and from bug 3's inputs. Each ended in its disagreement, with
+  no step or second to spare, counting a stop from the other source as a different disagreement.
+- Each switch, the underground line and the button flapping at five rates, a day of regular cuts at
+  eight spacings, weeks of a stuck switch or a jammed button, and a history of 20 million lines.
+- Input that's slow, closed or cut off in a line, one core, running through a link, pausing for a
+  minute, and killing the C code's process. Each ran to its end, or stopped with an error.
+- README.md's two sample reports, which are as shown.
+
+### Bug 3: half a day of a flapping empty switch takes minutes to replay
+
+    { echo 'roof low'
+      yes 'underground empty; wait 10s; underground not empty; wait 10s' | head -n 2160
+    } | tr ';' '\n' | tmp/main replay
+
+**Right answer:** a report in seconds. This is 12 hours of bad level switches, which are what SPEC.md
+is about, with no cut, dry line or press. README.md only warns of a cause that "built up over days or
+weeks", and otherwise says that twice the noise takes about twice the work.
+
+**What it did:** it took 152 s, and 157 s on a second run, for 333 disagreements. The first 3 hours
+(`head -n 540`) take 5.4 s, so 4 times the history takes 28 times as long. A simulated year, with
+1,118 disagreements, takes 28 s. With waits of 1m, 12 hours take 88 s, and with random waits of 5 to
+60 seconds, 36 s. Nothing else was running for any of these times.
+
+### For the owner to decide
+Each of these follows the rules as they're written. The inputs of 6 and 8 are diaries.
+
+6. **A press to top up can stop the pump, and leave less water than no press.** If the replacement
+   is on the borewell because of an airlock, the press clears that fault. So it stops, rests, runs
+   dry, and rests again. With
+   `roof holds 100; underground line dry; wait 25m; PRESS; wait 14m; power off; taps 40; wait 5h`,
+   it lifts nothing between the press and the shutdown, and the taps run short for 1h37m28s. With
+   `wait 1s` for the press, the roof gets 252 litres more and they never do. README.md tells the
+   household to press before a shutdown, with no warning of this.
+7. **A flapping underground empty switch all but stops the replacement.** Every change of the reading
+   stops it, on either source, and costs a rest. In the first 3 hours of bug 3's history, it starts
+   57 times and pumps for 9m34s. The old pump stays on the borewell, starts 4 times, and pumps for
+   2h29m57s. Should the underground tank have to stay usable for a while before a changeover?
+8. **One stuck roof switch leaves the house dry, with no fault.** With the full switch stuck closed,
+   the button can't help either, though reading both low and full shows that a switch is wrong:
+   `roof holds 960; wait 1m; roof full switch stuck; taps 50; wait 6h; PRESS; wait 6h` leaves both
+   houses short for 6h40m1s. `roof low switch stuck; taps 50; wait 12h` does so for 8h40m.
+9. **`trial < diary.txt`, with `--diary` forgotten, reports on other days without a word.** It prints
+   3 days of seed 1, and nothing in the report says which days it's for. For `taps 150; wait 1h`, the
+   litres wanted are 5032.650, where the diary's are 540.000.
