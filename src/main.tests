@@ -692,3 +692,177 @@ test "a top-up before a shutdown keeps the replacement's taps running" with scen
     """
   expect_trial(input, expected)
 }
+
+test "a press late in a fill tops up the roof after a rest" with scenarios {
+  input = """
+    roof holds 100
+    underground holds 4000
+    taps 300
+    wait 39m
+    taps 0
+    reset pressed
+    wait 1s
+    reset released
+    wait 2h
+    power off
+    taps 50
+    wait 5h
+    """
+  expected = """
+                                    old            new
+    litres at start             100.000        100.000
+    litres underground         1080.000       1555.200
+    litres borewell               0.000          0.000
+    litres wanted              1602.000       1602.000
+    litres served              1180.000       1602.000
+    litres spilled                0.000          0.000
+    litres at end                 0.000         53.200
+    pumping                         40m         57m36s
+    pumping dry                      0s             0s
+    starts                            1              2
+    faults                            0              0
+    taps short                 2h20m40s             0s
+      day 1                    2h20m40s             0s
+
+    """
+  expect_trial(input, expected)
+}
+
+test "only the latest press is remembered, and it gets 40 minutes in all" with scenarios {
+  input = """
+    roof holds 300
+    underground holds 4000
+    roof full switch stuck
+    wait 10m
+    reset pressed
+    wait 1s
+    reset released
+    wait 20m
+    reset pressed
+    wait 1s
+    reset released
+    wait 3h
+    """
+  expected = """
+                                    old            new
+    litres at start             300.000        300.000
+    litres underground         1080.000       1889.100
+    litres borewell               0.000          0.000
+    litres wanted                 0.000          0.000
+    litres served                 0.000          0.000
+    litres spilled              380.000       1189.100
+    litres at end              1000.000       1000.000
+    pumping                         40m        1h9m58s
+    pumping dry                      0s             0s
+    starts                            1              2
+    faults                            0              0
+    taps short                       0s             0s
+
+    """
+  expect_trial(input, expected)
+}
+
+test "a full roof ends a remembered press" with scenarios {
+  input = """
+    roof holds 300
+    underground holds 4000
+    wait 10m
+    reset pressed
+    wait 1s
+    reset released
+    wait 30m
+    taps 150
+    wait 20m
+    taps 0
+    wait 2h
+    """
+  expected = """
+                                    old            new
+    litres at start             300.000        300.000
+    litres underground          653.400        653.400
+    litres borewell               0.000          0.000
+    litres wanted               180.000        180.000
+    litres served               180.000        180.000
+    litres spilled                0.000          0.000
+    litres at end               773.400        773.400
+    pumping                      24m12s         24m12s
+    pumping dry                      0s             0s
+    starts                            1              1
+    faults                            0              0
+    taps short                       0s             0s
+
+    """
+  expect_trial(input, expected)
+}
+
+test "a press is remembered through a cut" with scenarios {
+  input = """
+    roof holds 100
+    underground holds 4000
+    taps 300
+    wait 30m
+    reset pressed
+    wait 1s
+    reset released
+    wait 10m2s
+    power off
+    taps 0
+    wait 1h
+    power on
+    wait 2h
+    """
+  expected = """
+                                    old            new
+    litres at start             100.000        100.000
+    litres underground         1080.000       1574.100
+    litres borewell               0.000          0.000
+    litres wanted               720.900        720.900
+    litres served               720.900        720.900
+    litres spilled                0.000          0.000
+    litres at end               459.100        953.200
+    pumping                         40m         58m18s
+    pumping dry                      0s             0s
+    starts                            1              2
+    faults                            0              0
+    taps short                       0s             0s
+
+    """
+  expect_trial(input, expected)
+}
+
+test "a roof that's low at the run limit gets a fresh 40 minutes, and the press adds none"
+    with scenarios {
+  input = """
+    roof holds 300
+    underground holds 4000
+    taps 450
+    wait 30m
+    reset pressed
+    wait 1s
+    reset released
+    wait 30m
+    taps 400
+    wait 10m
+    taps 0
+    roof full switch stuck
+    wait 2h
+    """
+  expected = """
+                                    old            new
+    litres at start             300.000        300.000
+    litres underground         2160.000       2160.000
+    litres borewell               0.000          0.000
+    litres wanted              1860.450       1860.450
+    litres served              1860.450       1619.200
+    litres spilled                0.000          0.000
+    litres at end               599.550        840.800
+    pumping                       1h20m          1h20m
+    pumping dry                      0s             0s
+    starts                            2              2
+    faults                            0              0
+    taps short                       0s          8m57s
+      day 1                          0s          8m57s
+
+    """
+  expect_trial(input, expected)
+}
