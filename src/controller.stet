@@ -89,8 +89,13 @@ pub type Controller {
   claim past.pumped_while_held(@seconds)
     <= if past.is_reset_down(@seconds) { past.pumped_in_fill(@seconds) } else { 0 }
 
-  // A press is never forgotten, however long the pump has to wait.
-  claim if past.is_press_unanswered(@seconds) { past.is_filling(@seconds) }
+  // A press is never forgotten, however long the pump has to wait. It only goes without a fill
+  // between a run limit and the next settled switches.
+  claim if past.owed_to_press(@seconds) > 0 {
+    past.is_filling(@seconds)
+      or (past.pumped_in_fill(@seconds) == 2400
+        and (past.pump(@seconds) is not none or past.readings(@seconds) is none))
+  }
 
   // No source grinds on past its 30th dry second, even if reset is held down.
   claim every source: Source { past.dry_seconds(@seconds, source) < 30 }
@@ -177,8 +182,9 @@ pub fn Controller.tick(edit self, panel: Panel) -> Status {
     result is :running(_)
   }
 
-  // A press is only left waiting while there's no usable source, or the pump may not start.
-  claim if past.is_press_unanswered(@seconds) {
+  // Every press gets a full roof or 40 minutes of pumping. Until then, the pump is only off while
+  // there's no usable source, or it may not start.
+  claim if past.owed_to_press(@seconds) > 0 and result is :off(_) {
     not (past.can_use(@seconds, :underground) or past.can_use(@seconds, :borewell))
       or not past.may_start(old @seconds)
   }

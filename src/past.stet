@@ -149,12 +149,14 @@ pub spec fn pumped_while_held(seconds: [Second]) -> Int {
   if pump(seconds) is none { so_far } else { so_far + 1 }
 }
 
-// Whether there's been a press, and from then on the pump hasn't run and the roof hasn't read full.
+// The pumping that the latest press has yet to get: 40 minutes, unless the roof reads full first.
 // This knows nothing of fills.
-pub spec fn is_press_unanswered(seconds: [Second]) -> Bool {
-  if seconds.size == 0 or pump(seconds) is not none { return false }
-  if readings(seconds)?.roof_full == true { return false }
-  is_press(seconds) or is_press_unanswered(seconds[..seconds.size - 1])
+pub spec fn owed_to_press(seconds: [Second]) -> Int {
+  claim 0 <= result <= 2400
+
+  if seconds.size == 0 or readings(seconds)?.roof_full == true { return 0 }
+  so_far = if is_press(seconds) { 2400 } else { owed_to_press(seconds[..seconds.size - 1]) }
+  if pump(seconds) is none { so_far } else { max(so_far - 1, 0) }
 }
 
 // Water is asked for by a fill that's in progress, or by a press.

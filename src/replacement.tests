@@ -34,7 +34,7 @@ table Interruption | steps: Str {
   fault_and_reset  | "underground line dry; wait 1m; underground line primed; reset pressed"
 }
 
-test "a full switch that's stuck open gets just 40 minutes a fill, however they're interrupted" (
+test "a full switch that's stuck open gets 40 minutes from the last call, whatever interrupts" (
   interruptions: List<(Pause, Interruption)>,
 ) {
   var steps = "roof low; wait 4s; roof not low"
@@ -45,10 +45,10 @@ test "a full switch that's stuck open gets just 40 minutes a fill, however they'
   history = helpers.history_of("{steps}; wait 3h")
   pumps = helpers.pump_by_second(play(history))
 
-  // A press only brings another 40 minutes once all the earlier ones have been pumped.
+  // Each press gets 40 minutes from then on, in place of what was left.
   var allowed = 2400, pumped = 0, now = 0
   for span in history.spans {
-    if span.inputs.reset_pressed and pumped == allowed { allowed += 2400 }
+    if span.inputs.reset_pressed { allowed = pumped + 2400 }
     pumped += pumps[now..now + span.seconds].count(pump => pump is not none)
     now += span.seconds
   }
