@@ -1,12 +1,7 @@
 # Notes
 
 ## Open questions
-- Should a press during a fill give it a fresh 40 minutes? The top-up ticket counts them "from the
-  press", but rule 7 limits a fill to 40, and that count has always been kept through resets. Rule 7
-  wins, so the fill goes on with the time that it has left, and the press isn't saved for later.
-  Otherwise presses could keep the pump running with no rest, into a roof whose full switch is
-  stuck. The cost is that a press late in a fill may leave the roof short of full, until someone
-  presses again.
+None.
 
 ## Rules that must always hold
 1. The pump never runs while its source reads empty or the roof tank reads full.
@@ -21,8 +16,8 @@
    what's served, spilled and left.
 10. Both houses of a trial get the same days, whatever either pump does.
 11. The replacement keeps every one of its rules in its own house too.
-12. A press of reset gets a roof that doesn't read full topped up, as soon as the pump may run, and
-    within rule 7.
+12. Every press gets a full roof or 40 minutes of pumping, as soon as the pump may run. The pump
+    never runs for longer than that after the last press or low reading.
 13. One press begins one fill at most, however long it's held.
 
 ## Other rules
@@ -56,6 +51,11 @@
 - The next fill begins when the roof reads low or reset is pressed, which may be at once, though the
   pump still stops and rests. It has a fresh 40 minutes. Reading low during a fill doesn't renew
   them, and nor does a press.
+- A press is remembered, through cuts too, until the roof reads full or the pump has run for 40
+  minutes since it, counting the press's own second. Only the latest press counts.
+- If a press is still remembered at a run limit, another fill begins in the next second with settled
+  switches, with only what's left of the press's 40 minutes. It has a fresh 40 if the roof reads low
+  in that second, or there's a new press by then.
 - Changing source stops the pump, so it takes a rest. So does a run that a cut ends.
 - A source's count of dry seconds only returns to zero when water is seen to flow from it, or when
   it gets its fault. The reset button doesn't change it, and nor does a new fill.

@@ -44,7 +44,8 @@ replacement also fills the roof, even if it isn't low. The old controller only c
   during a cut.
 - Holding the button is one press, even through a cut. For another, let go while the power is on.
 - A press during a fill adds no time to it. If that fill's 40 minutes run out before the roof is
-  full, press again.
+  full, the pump rests, and then goes on until it has run for 40 minutes since the latest press.
+  A cut doesn't make it forget.
 
 This shows a top-up:
 
@@ -154,11 +155,11 @@ minutes. Pumping for 30 seconds with no flow gives that source a fault, until re
 | | Old (firmware/pumpctl.c) | New (src/controller.stet) |
 |-|-|-|
 | Source | Once on the borewell, stays there for the fill if it can | Goes back to the underground tank as soon as it's usable |
-| A press of reset | Clears both faults | Also begins a fill, unless the roof reads full or one is in progress |
+| A press of reset | Clears both faults | Also gets a full roof or 40 minutes of pumping |
 | The 40 minutes | For each run | For each fill, from both sources together, through cuts, rests, faults and resets |
 | The 30 dry seconds | In one run | Added up for each source, through every stop, until it gives water |
 | Rest | 10 minutes | Half as long as the latest run, and at least 3 minutes |
-| Kept through a cut | Faults, and run time, which counts toward the next run | Faults, dry seconds, the rest that's owed, a fill in progress with its pumping time, and whether reset was down |
+| Kept through a cut | Faults, and run time, which counts toward the next run | Faults, dry seconds, the rest that's owed, a fill in progress with its pumping time, what a press is still owed, and whether reset was down |
 | When power returns | Starts at once if the roof reads low | Waits for 2 minutes of unbroken power |
 
 ## Limits
@@ -180,13 +181,14 @@ believes a stuck switch, so the roof can still overflow or run empty.
   that's raised in that same second.
 - The pump never starts before its whole rest is over, or within 2 minutes of the power returning.
   Only time with power counts as rest.
-- The pump only runs during a fill. A fill begins when the roof reads low or reset is pressed. It
-  ends when the roof reads full or after 40 minutes of pumping, and nothing else ends it.
+- The pump only runs during a fill. A fill begins when the roof reads low or reset is pressed, or to
+  finish a press that the last fill had no time for. It ends when the roof reads full or after 40
+  minutes of pumping, counted from the press if it's only finishing one. Nothing else ends it.
 - All of a fill's runs share those 40 minutes, and no cut or press gives any back. So even with the
   full switch stuck open, the pump runs for 40 minutes at most after the last low reading or press.
 - During a fill, the pump runs whenever the rules above allow it.
-- After a press, the pump runs as soon as it may, unless the roof reads full first. That may not fill
-  the roof: if a fill was in progress, the press only gets the time that's left, which may be seconds.
+- After a press, the pump runs whenever the rules above allow it, until the roof reads full or it has
+  run for 40 minutes since that press.
 - One press begins one fill at most. While the button is held and the roof doesn't read low, the
   pump runs for 40 minutes at most, however many cuts there are.
 

@@ -31,7 +31,8 @@ data Saved {
   faults: BySource<Bool> = no_faults,
   dry_seconds: BySource<Int> = BySource { underground: 0, borewell: 0 },  // since flow or a fault
   is_filling: Bool = false,  // a low roof or a press called for water, and that isn't over yet
-  fill_seconds: Int = 0,  // pumped since the latest fill began, from both sources
+  fill_seconds: Int = 0,  // how much of the latest fill's limit is used, from both sources
+  owed_to_press: Int = 0,  // the pumping that the latest press has yet to get
   rest_owed: Int = 0,  // before the next run. It's charged as the pump runs, and not when it stops.
   was_reset_down: Bool = false,  // in the last second with power, so a cut doesn't make a new press
 }
@@ -57,10 +58,11 @@ pub type Controller {
   claim @memory.saved.dry_seconds.borewell == past.dry_seconds(@seconds, :borewell)
   claim @memory.saved.rest_owed == max(past.required_rest(@seconds) - past.rest_taken(@seconds), 0)
   claim @memory.saved.is_filling == past.is_filling(@seconds)
-  claim @memory.saved.fill_seconds == past.pumped_in_fill(@seconds)
+  claim @memory.saved.fill_seconds == past.fill_time_used(@seconds)
+  claim @memory.saved.owed_to_press == past.owed_to_press(@seconds)
   claim @memory.saved.was_reset_down == past.is_reset_down(@seconds)
   claim @memory.reached_limit
-    == (past.pump(@seconds) is not none and past.pumped_in_fill(@seconds) == 2400)
+    == (past.pump(@seconds) is not none and past.fill_time_used(@seconds) == 2400)
   claim @memory.mains_wait_left == max(past.unsteady_seconds_left(@seconds), 0)
 
   // A source has a fault from its 30th dry second until the next reset, and at no other time.
@@ -74,26 +76,32 @@ pub type Controller {
   claim if past.pump(@seconds) is some(source) { not past.has_fault(@seconds, source) }
 
   // The pump only runs during a fill, which its 2,400th pumped second ends.
-  claim if past.pump(@seconds) is not none and past.pumped_in_fill(@seconds) < 2400 {
+  claim if past.pump(@seconds) is not none and past.fill_time_used(@seconds) < 2400 {
     past.is_filling(@seconds)
   }
 
   // No run lasts more than 40 minutes, and nor do all of a fill's runs together.
-  claim past.current_run(@seconds) <= past.pumped_in_fill(@seconds) <= 2400
+  claim past.current_run(@seconds) <= past.fill_time_used(@seconds) <= 2400
 
   // So even if it never reads full, the roof gets 40 minutes of water at most after it last read
   // low or reset was last pressed.
-  claim past.pumped_since_call(@seconds) <= past.pumped_in_fill(@seconds)
+  claim past.pumped_since_call(@seconds) <= past.fill_time_used(@seconds)
 
   // A button that's held or jammed gets no more than that either, however many cuts there are.
   claim past.pumped_while_held(@seconds)
-    <= if past.is_reset_down(@seconds) { past.pumped_in_fill(@seconds) } else { 0 }
+    <= if past.is_reset_down(@seconds) { past.fill_time_used(@seconds) } else { 0 }
+
+  // What a press is still owed can't take the pump past either of those limits.
+  claim if past.owed_to_press(@seconds) > 0 {
+    max(past.pumped_since_call(@seconds), past.pumped_while_held(@seconds))
+      <= 2400 - past.owed_to_press(@seconds)
+  }
 
   // A press is never forgotten, however long the pump has to wait. It only goes without a fill
   // between a run limit and the next settled switches.
   claim if past.owed_to_press(@seconds) > 0 {
     past.is_filling(@seconds)
-      or (past.pumped_in_fill(@seconds) == 2400
+      or (past.fill_time_used(@seconds) == 2400
         and (past.pump(@seconds) is not none or past.readings(@seconds) is none))
   }
 
@@ -122,8 +130,11 @@ pub fn Controller.cut_power(edit self) {
   // A cut stops the pump. It never clears a fault or shortens a rest, and a fill isn't forgotten.
   claim @memory.source is none and @memory.saved == old @memory.saved
 
+  // Nor is a press.
+  claim past.owed_to_press(@seconds) == past.owed_to_press(old @seconds)
+
   // It gives back none of a fill's pumping time, and no dry second that was counted.
-  claim past.pumped_in_fill(@seconds) == past.pumped_in_fill(old @seconds)
+  claim past.fill_time_used(@seconds) == past.fill_time_used(old @seconds)
   claim every source: Source {
     past.dry_seconds(@seconds, source) == past.dry_seconds(old @seconds, source)
   }
@@ -173,9 +184,11 @@ pub fn Controller.tick(edit self, panel: Panel) -> Status {
     result is :running(_)
   }
 
-  // Low roof or not, it also starts at a press, and goes on with a fill that was broken off.
+  // Low roof or not, it also starts for a press, and goes on with a fill that was broken off.
   spec is_press = panel.reset_pressed and not past.is_reset_down(old @seconds)
-  spec is_wanted = past.needs_water(past.is_filling(old @seconds) or is_press, panel.readings)
+  spec is_owed = past.owed_to_press(old @seconds) > 0 and panel.readings is not none
+  spec is_wanted =
+    past.needs_water(past.is_filling(old @seconds) or is_press or is_owed, panel.readings)
   claim if is_wanted
       and (past.can_use(@seconds, :underground) or past.can_use(@seconds, :borewell))
       and past.may_start(old @seconds) {
@@ -192,8 +205,8 @@ pub fn Controller.tick(edit self, panel: Panel) -> Status {
   // A press with no fill in progress gets the whole 40 minutes. One during a fill gives none back.
   spec pumped_now = if result is :running(_) { 1 } else { 0 }
   claim if is_press and is_wanted {
-    past.pumped_in_fill(@seconds) - pumped_now
-      == if past.is_filling(old @seconds) { past.pumped_in_fill(old @seconds) } else { 0 }
+    past.fill_time_used(@seconds) - pumped_now
+      == if past.is_filling(old @seconds) { past.fill_time_used(old @seconds) } else { 0 }
   }
 
   // With no fill in progress, the pump stays off.
@@ -205,7 +218,7 @@ pub fn Controller.tick(edit self, panel: Panel) -> Status {
       and not readings.roof_full
       and past.can_use(@seconds, source)
       and (source == :underground or not past.can_use(@seconds, :underground))
-      and past.pumped_in_fill(old @seconds) < 2400 {
+      and past.fill_time_used(old @seconds) < 2400 {
     result == :running(source)
   }
 
@@ -232,13 +245,21 @@ fn Memory.observe(edit self, panel: Panel) {
 
   is_press = panel.reset_pressed and not @saved.was_reset_down
   @saved.was_reset_down = panel.reset_pressed
+  if is_press { @saved.owed_to_press = max_fill_seconds }
 
-  // A fill in progress keeps its count, or presses could keep the pump running without limit.
+  // A fill in progress keeps its count, or presses could keep the pump running without a rest.
   if panel.readings?.roof_full == true {
     @saved.is_filling = false
-  } else if (is_press or panel.readings?.roof_low == true) and not @saved.is_filling {
-    @saved.is_filling = true
-    @saved.fill_seconds = 0
+    @saved.owed_to_press = 0
+  } else if not @saved.is_filling {
+    if is_press or panel.readings?.roof_low == true {
+      @saved.is_filling = true
+      @saved.fill_seconds = 0
+    } else if @saved.owed_to_press > 0 and panel.readings is not none {
+      // This waits for readings, since a low roof would get a fresh 40 minutes.
+      @saved.is_filling = true
+      @saved.fill_seconds = max_fill_seconds - @saved.owed_to_press
+    }
   }
 }
 
@@ -282,6 +303,7 @@ fn Memory.count_second(edit self, source: Source?) {
   if source is not none {
     @run_seconds += 1
     @saved.fill_seconds += 1
+    if @saved.owed_to_press > 0 { @saved.owed_to_press -= 1 }
     @saved.rest_owed = max(@run_seconds.ceil_div(2), min_rest_seconds)
 
     // After so long the full switch may be stuck, so don't go on without a new call for water.

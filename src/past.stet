@@ -114,21 +114,31 @@ pub spec fn is_press(seconds: [Second]) -> Bool {
   is_reset_down(seconds) and not is_reset_down(seconds[..seconds.size - 1])
 }
 
-// A fill begins when the roof reads low or at a press, and ends when it reads full or has had 40
-// minutes of pumping. Nothing else ends it: not a cut, a fault, a press or a change of source.
-pub spec fn is_filling(seconds: [Second]) -> Bool {
-  if seconds.size == 0 or pumped_in_fill(seconds) >= 2400 { return false }
-  needs_water(is_filling(seconds[..seconds.size - 1]) or is_press(seconds), readings(seconds))
+// Whether a press calls for water in the latest second. A new one does at once, and one that's still
+// owed some pumping does whenever the switches are settled.
+pub spec fn press_calls(seconds: [Second]) -> Bool {
+  is_press(seconds)
+    or (readings(seconds) is not none and owed_to_press(seconds[..seconds.size - 1]) > 0)
 }
 
-// How long the pump has run since the latest fill began, from both sources together.
-pub spec fn pumped_in_fill(seconds: [Second]) -> Int {
+// A fill begins when the roof reads low or a press calls, and ends when it reads full or its 40
+// minutes are used. Nothing else ends it: not a cut, a fault, a press or a change of source.
+pub spec fn is_filling(seconds: [Second]) -> Bool {
+  if seconds.size == 0 or fill_time_used(seconds) >= 2400 { return false }
+  needs_water(is_filling(seconds[..seconds.size - 1]) or press_calls(seconds), readings(seconds))
+}
+
+// How long the pump has run since the latest fill began, from both sources together. A fill that
+// only finishes an earlier press counts from that press.
+pub spec fn fill_time_used(seconds: [Second]) -> Int {
   claim result >= 0
 
   if seconds.size == 0 { return 0 }
   earlier = seconds[..seconds.size - 1]
-  begins_fill = not is_filling(earlier) and needs_water(is_press(seconds), readings(seconds))
-  so_far = if begins_fill { 0 } else { pumped_in_fill(earlier) }
+  begins_fill = not is_filling(earlier) and needs_water(press_calls(seconds), readings(seconds))
+  is_fresh = needs_water(is_press(seconds), readings(seconds))
+  at_start = if is_fresh { 0 } else { 2400 - owed_to_press(earlier) }
+  so_far = if begins_fill { at_start } else { fill_time_used(earlier) }
   if pump(seconds) is none { so_far } else { so_far + 1 }
 }
 
@@ -181,7 +191,7 @@ pub spec fn bears_out(seconds: [Second], reason: Reason) -> Bool {
     :source_empty => (pump(earlier) == :underground and switches.underground_empty)
       or (pump(earlier) == :borewell and switches.borewell_empty)
     :no_flow => gets_fault(seconds, :underground) or gets_fault(seconds, :borewell)
-    :run_limit => pump(earlier) is not none and pumped_in_fill(earlier) == 2400
+    :run_limit => pump(earlier) is not none and fill_time_used(earlier) == 2400
     :changeover => pump(earlier) == :borewell and can_use(seconds, :underground)
   }
 }
@@ -191,8 +201,8 @@ pub spec fn bears_out(seconds: [Second], reason: Reason) -> Bool {
 pub spec fn keeps_rules(seconds: [Second]) -> Bool {
   if seconds.size == 0 { return true }
   earlier = seconds[..seconds.size - 1]
-  is_wanted = needs_water(is_filling(earlier) or is_press(seconds), readings(seconds))
-  may_go_on = pump(earlier) == best_source(seconds) and pumped_in_fill(earlier) < 2400
+  is_wanted = needs_water(is_filling(earlier) or press_calls(seconds), readings(seconds))
+  may_go_on = pump(earlier) == best_source(seconds) and fill_time_used(earlier) < 2400
   due = if is_wanted and (may_go_on or may_start(earlier)) { best_source(seconds) } else { none }
   pump(seconds) == due and keeps_rules(earlier)
 }

@@ -198,13 +198,40 @@ test "a press during a cut only counts if the button is still down when the powe
     .ends_with("no_power 1m, unsettled 3s, mains_wait 1m57s, underground 1m")
 }
 
-test "a press during a fill doesn't renew its limit, and isn't saved for later" {
+test "a press during a fill doesn't renew its limit, and gets the rest of its time afterwards" {
   begun = each("roof low; wait 4s; roof not low", "wait 3s; {press}")
   button = each(press, "reset pressed; wait 1s")
-  expect timeline_of("{begun}; wait 39m58s; {button}; wait 1h1s")
-    == "unsettled 3s, underground 40m, run_limit 1s, idle 1h"
-  expect timeline_of("{nearly_spent}; {flicker}; {button}; wait 1h3m")
-    .ends_with("underground 1m, run_limit 1s, idle 1h")
+  first = "unsettled 3s, underground 40m, run_limit 1s"
+  expect timeline_of("{begun}; wait 39m58s; {button}; wait 2h")
+    == "{first}, resting 19m59s, underground 39m59s, run_limit 1s, idle 1h"
+  expect timeline_of("{nearly_spent}; {flicker}; {button}; wait 1h45m").ends_with(
+    "underground 1m, run_limit 1s, resting 2m59s, underground 39m, run_limit 1s, idle 1h"
+  )
+}
+
+// After these steps a fill has just used its last second, and a press is still owed 30 minutes.
+const late_press = "roof low; wait 4s; roof not low; wait 29m59s; {press}; wait 9m59s"
+
+test "after a run limit and a cut, the first settled readings decide what a press gets" {
+  cut = "{late_press}; {flicker}"
+  expect timeline_of("{cut}; wait 1h")
+    .contains("resting 19m57s, underground 30m, run_limit 1s, idle")
+  expect timeline_of("{cut}; roof low; wait 4s; roof not low; wait 2h")
+    .contains("resting 19m57s, underground 40m, run_limit 1s, idle")
+  expect timeline_of("{cut}; roof full; wait 4s; roof not full; wait 1h7s")
+    .ends_with("unsettled 3s, roof_full 8s, idle 1h")
+}
+
+test "a new press at a run limit gets a fresh 40 minutes, even before the switches settle" {
+  before = each(late_press, "{late_press}; {flicker}")
+  expect timeline_of("{before}; {press}; wait 2h").ends_with("40m, run_limit 1s, idle 1h")
+}
+
+test "the fill that finishes a press isn't renewed by a low roof, or by another press" {
+  expect timeline_of("{late_press}; wait 1m; roof low; wait 1m; roof not low; wait 1h48m1s")
+    .ends_with("resting 19m59s, underground 30m, run_limit 1s, idle 1h")
+  expect timeline_of("{late_press}; wait 1m; {press}; wait 2h14m")
+    .ends_with("30m, run_limit 1s, resting 14m59s, underground 10m, run_limit 1s, idle 1h")
 }
 
 test "a press just after a fill's last second begins another, which waits for a whole rest" {
