@@ -866,3 +866,67 @@ test "a roof that's low at the run limit gets a fresh 40 minutes, and the press 
     """
   expect_trial(input, expected)
 }
+
+test "a jammed button gets 30 dry seconds, and then the borewell" with scenarios {
+  input = """
+    roof holds 300
+    underground line dry
+    taps 20
+    reset pressed
+    wait 12h
+    """
+  expected = """
+                                    old            new
+    litres at start             300.000        300.000
+    litres underground            0.000          0.000
+    litres borewell               0.000       1401.900
+    litres wanted               864.000        864.000
+    litres served               300.000        864.000
+    litres spilled                0.000          0.000
+    litres at end                 0.000        837.900
+    pumping                      34m30s       1h18m23s
+    pumping dry                  34m30s            30s
+    starts                           69              3
+    faults                           69              1
+    taps short                    7h50m             0s
+      day 1                       7h50m             0s
+
+    """
+  expect_trial(input, expected)
+}
+
+test "a held button clears no fault after a cut, and a new press does" with scenarios {
+  input = """
+    roof holds 300
+    underground line dry
+    borewell line dry
+    reset pressed
+    wait 10m
+    underground line primed
+    power off
+    wait 1s
+    power on
+    wait 1h
+    reset released
+    wait 1s
+    reset pressed
+    wait 10m
+    """
+  expected = """
+                                    old            new
+    litres at start             300.000        300.000
+    litres underground          653.400        270.000
+    litres borewell               0.000          0.000
+    litres wanted                 0.000          0.000
+    litres served                 0.000          0.000
+    litres spilled                0.000          0.000
+    litres at end               953.400        570.000
+    pumping                      24m42s            11m
+    pumping dry                     30s             1m
+    starts                            2              3
+    faults                            1              2
+    taps short                       0s             0s
+
+    """
+  expect_trial(input, expected)
+}
