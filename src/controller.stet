@@ -65,7 +65,7 @@ pub type Controller {
     == (past.pump(@seconds) is not none and past.fill_time_used(@seconds) == 2400)
   claim @memory.mains_wait_left == max(past.unsteady_seconds_left(@seconds), 0)
 
-  // A source has a fault from its 30th dry second until the next reset, and at no other time.
+  // A source has a fault from its 30th dry second until the next press, and at no other time.
   claim @memory.saved.faults.underground == past.has_fault(@seconds, :underground)
   claim @memory.saved.faults.borewell == past.has_fault(@seconds, :borewell)
 
@@ -108,7 +108,8 @@ pub type Controller {
   // No source grinds on past its 30th dry second, even if reset is held down.
   claim every source: Source { past.dry_seconds(@seconds, source) < 30 }
 
-  // Left alone, a line is never seen to run dry for more than 30 seconds, however they're split up.
+  // Between presses, a line is never seen to run dry for more than 30 seconds, however they're
+  // split up, and even if the button is jammed down.
   claim every source: Source {
     past.dry_unattended(@seconds, source)
       <= if past.has_fault(@seconds, source) { 30 } else { past.dry_seconds(@seconds, source) }
@@ -160,17 +161,18 @@ pub fn Controller.tick(edit self, panel: Panel) -> Status {
     past.pump(old @seconds) == source or past.may_start(old @seconds)
   }
 
-  // Only the reset button clears a fault.
+  // Only a new press clears a fault.
+  spec is_press = panel.reset_pressed and not past.is_reset_down(old @seconds)
   claim every source: Source {
-    if past.has_fault(old @seconds, source) and not panel.reset_pressed {
+    if past.has_fault(old @seconds, source) and not is_press {
       past.has_fault(@seconds, source)
     }
   }
 
-  // A source only gets a fault, or has one after a reset, by being pumped with no flow.
+  // A source only gets a fault, or has one after a press, by being pumped with no flow.
   claim every source: Source {
     if past.has_fault(@seconds, source)
-        and (panel.reset_pressed or not past.has_fault(old @seconds, source)) {
+        and (is_press or not past.has_fault(old @seconds, source)) {
       past.pump(old @seconds) == source and not panel.has_flow
     }
   }
@@ -185,7 +187,6 @@ pub fn Controller.tick(edit self, panel: Panel) -> Status {
   }
 
   // Low roof or not, it also starts for a press, and goes on with a fill that was broken off.
-  spec is_press = panel.reset_pressed and not past.is_reset_down(old @seconds)
   spec is_owed = past.owed_to_press(old @seconds) > 0 and panel.readings is not none
   spec is_wanted =
     past.needs_water(past.is_filling(old @seconds) or is_press or is_owed, panel.readings)

@@ -69,19 +69,17 @@ spec fn gets_fault(seconds: [Second], source: Source) -> Bool {
   flow_seen(seconds, source) == false and dry_seconds(seconds[..seconds.size - 1], source) == 29
 }
 
-// Whether the source has been pumped dry for 30 seconds, with no reset since.
+// Whether the source has been pumped dry for 30 seconds, with no new press since.
 pub spec fn has_fault(seconds: [Second], source: Source) -> Bool {
-  last = seconds.last() else return false
+  if seconds.size == 0 { return false }
   if gets_fault(seconds, source) { return true }
-  if last is :powered(panel, _) and panel.reset_pressed { return false }
-  has_fault(seconds[..seconds.size - 1], source)
+  not is_press(seconds) and has_fault(seconds[..seconds.size - 1], source)
 }
 
 // How long the source has been seen to run dry, since it last gave water or someone pressed reset.
-// This knows nothing of faults.
+// A button that stays down is nobody attending to it. This knows nothing of faults.
 pub spec fn dry_unattended(seconds: [Second], source: Source) -> Int {
-  last = seconds.last() else return 0
-  if last is :powered(panel, _) and panel.reset_pressed { return 0 }
+  if seconds.size == 0 or is_press(seconds) { return 0 }
   so_far = dry_unattended(seconds[..seconds.size - 1], source)
   has_flow = flow_seen(seconds, source) else return so_far
   if has_flow { 0 } else { so_far + 1 }

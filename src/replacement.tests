@@ -242,16 +242,21 @@ test "a press just after a fill's last second begins another, which waits for a 
 type Breach = no_power | empty_or_full | fault_ignored | short_rest | needless_borewell
 
 // Judges a pump's timeline by the spec's rules, from the outside. The controller's claims don't
-// cover its wiring, and this does. The old controller's rule is to forget dry seconds at a stop.
-fn breaches(history: History, stretches: [Stretch], forgets_dry: Bool = false) -> Set<Breach> {
+// cover its wiring, and this does. The old controller's rules are to forget dry seconds at a stop,
+// and to clear faults for as long as the button is down.
+fn breaches(history: History, stretches: [Stretch], is_older: Bool = false) -> Set<Breach> {
   pumps = helpers.pump_by_second(stretches)
   var found = Set<Breach>(), faults = Set<Source>(), dry = Map<Source, Int>()
-  var now = 0, ran = 0, rested = 0
+  var now = 0, ran = 0, rested = 0, was_down = false
   for span in Firmware.filter(history.spans) {
     for _ in 0..span.seconds {
       previous = if now > 0 { pumps[now - 1] } else { none }
       has_power = not span.inputs.power_cut
-      if has_power and span.inputs.reset_pressed { faults = Set() }
+      if has_power {
+        if span.inputs.reset_pressed and (is_older or not was_down) { faults = Set() }
+        was_down = span.inputs.reset_pressed
+      }
+
       is_dry = (previous == :underground and span.inputs.underground_line_dry)
         or (previous == :borewell and span.inputs.borewell_line_dry)
       if has_power and previous is some(source) {
@@ -261,7 +266,7 @@ fn breaches(history: History, stretches: [Stretch], forgets_dry: Bool = false) -
           _ = faults.add(source)
           count = 0
         }
-      } else if forgets_dry {
+      } else if is_older {
         dry.clear()
       }
 
@@ -305,7 +310,7 @@ test "it keeps the rules through generated histories" (flips: List<(Signal, Paus
 
 fn old_breaches(history: History) -> Set<Breach> {
   var board = firmware.Board.new()
-  breaches(history, board.play(history.spans), forgets_dry: true)
+  breaches(history, board.play(history.spans), is_older: true)
 }
 
 test "the old controller only breaks the rules on rests and the borewell" (
