@@ -19,9 +19,10 @@ None.
 12. Every press gets a full roof or 40 minutes of pumping, as soon as the pump may run. The pump
     never runs for longer than that after the last press or low reading.
 13. One press begins one fill at most, however long it's held.
+14. Only a new press clears a fault.
 
 ## Other rules
-- The pump's rules bind only the replacement. The old controller breaks rules 3, 4 and 8, in the
+- The pump's rules bind only the replacement. The old controller breaks rules 3, 4, 8 and 14, in the
   parts that are being replaced.
 - "Reads" means after the filter. So the pump runs on for the 8 seconds that the filter takes to
   believe a switch, and a stuck switch is believed.
@@ -64,8 +65,8 @@ None.
 - A press that comes and goes during a cut does nothing.
 - A press begins no fill if the roof reads full in that second, and isn't saved for later. Before
   the switches settle the roof doesn't read full, so a fill begins, and ends if it then does.
-- Holding reset down clears faults in every second with power, but doesn't keep a dry pump running.
-  It stops after 30 seconds, and takes its rest.
+- A press clears the replacement's faults once, in the second in which it counts. The old controller
+  clears them in every second with power in which the button is down.
 - A history has to end with a wait, unless it's empty, and can't undo a change before the next wait.
 - Only a whole day gets a chart. A column is 20 minutes, and shows the last source used in it.
 - A seed's days are drawn from the same random numbers as the old house's bounces. So a change to

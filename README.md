@@ -156,6 +156,7 @@ minutes. Pumping for 30 seconds with no flow gives that source a fault, until re
 |-|-|-|
 | Source | Once on the borewell, stays there for the fill if it can | Goes back to the underground tank as soon as it's usable |
 | A press of reset | Clears both faults | Also gets a full roof or 40 minutes of pumping |
+| Holding reset down | Clears faults in every second | Is one press, and clears them once |
 | The 40 minutes | For each run | For each fill, from both sources together, through cuts, rests, faults and resets |
 | The 30 dry seconds | In one run | Added up for each source, through every stop, until it gives water |
 | Rest | 10 minutes | Half as long as the latest run, and at least 3 minutes |
@@ -177,8 +178,9 @@ believes a stuck switch, so the roof can still overflow or run empty.
 - A source gets a fault at its 30th dry second since it last gave water or got a fault, and at no
   other time. No cut, stop or reset lowers that count. The last second before a cut isn't counted,
   wet or dry, since flow is only seen a second later.
-- A power cut never clears a fault. With the power on, the reset button clears both, except a fault
-  that's raised in that same second.
+- Only a new press clears a fault, and never a power cut or a button that stays down. It clears both,
+  except a fault that's raised in that same second. So until it gives water or there's a new press,
+  a line is seen to run dry for 30 seconds at most.
 - The pump never starts before its whole rest is over, or within 2 minutes of the power returning.
   Only time with power counts as rest.
 - The pump only runs during a fill. A fill begins when the roof reads low or reset is pressed, or to

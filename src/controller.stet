@@ -234,7 +234,13 @@ pub fn Controller.tick(edit self, panel: Panel) -> Status {
 }
 
 fn Memory.observe(edit self, panel: Panel) {
-  if panel.reset_pressed { @saved.faults = no_faults }
+  is_press = panel.reset_pressed and not @saved.was_reset_down
+  @saved.was_reset_down = panel.reset_pressed
+  if is_press {
+    @saved.faults = no_faults
+    @saved.owed_to_press = max_fill_seconds
+  }
+
   if @source is some(source) {
     edit dry_seconds = @saved.dry_seconds.of(source)
     dry_seconds = if panel.has_flow { 0 } else { dry_seconds + 1 }
@@ -243,10 +249,6 @@ fn Memory.observe(edit self, panel: Panel) {
       @saved.faults.of(source) = true
     }
   }
-
-  is_press = panel.reset_pressed and not @saved.was_reset_down
-  @saved.was_reset_down = panel.reset_pressed
-  if is_press { @saved.owed_to_press = max_fill_seconds }
 
   // A fill in progress keeps its count, or presses could keep the pump running without a rest.
   if panel.readings?.roof_full == true {

@@ -1,4 +1,5 @@
 import ./firmware { Board, Firmware }
+import ./helpers
 import ./history { Span }
 
 fn spans_played_since(call: Int) -> List<Span> {
@@ -29,13 +30,18 @@ test "the same seed gives the same trial, and another doesn't" {
 
 fn trial_of(lines: Str) -> Outcome { from_diary(diary.parse(lines.replace(";", "\n"))) }
 
-test "each fault is counted, even if reset is held down and clears it at once" {
-  Outcome { older, newer } = trial_of("roof holds 0; underground line dry; reset pressed; wait 1h")
+test "each fault is counted, even if reset clears it at once" {
+  airlock = "roof holds 0; underground line dry"
 
-  // Each run lasts 30 seconds, and the rests are of 10 minutes and of 3. The hour ends in the
-  // new pump's last run.
+  // Each run lasts 30 seconds, and the rests are of 10 minutes and of 3. A held button only clears
+  // the old controller's faults.
+  Outcome { older, newer } = trial_of("{airlock}; reset pressed; wait 1h")
   expect (older.starts, older.faults, older.dry_seconds) == (6, 6, 180)
-  expect (newer.starts, newer.faults, newer.dry_seconds) == (18, 17, 17 * 30 + 27)
+  expect (newer.starts, newer.faults, newer.dry_seconds) == (2, 1, 30)
+
+  // The hour ends in the new pump's last run.
+  pressed = trial_of("{airlock}; {"{helpers.press}; wait 1s; ".repeat(1800)}").newer
+  expect (pressed.starts, pressed.faults, pressed.dry_seconds) == (18, 17, 17 * 30 + 27)
 }
 
 test "a second that a cut hides from the controller is still pumped dry" {
