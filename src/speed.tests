@@ -3,6 +3,7 @@
 import random
 import ./firmware { Firmware }
 import ./helpers { flicker, press }
+import ./inputs { Signal }
 import ./report
 
 // In days. A span takes about as long to play as 20 seconds do.
@@ -42,4 +43,30 @@ test "so do 120 days of a low roof, with three cuts a day" {
   }
 
   expect days_played(steps) < half_a_year_of_work
+}
+
+// A low roof, perhaps with a bad source, and then a few changes that are repeated for three weeks,
+// or 3,000 times. Each lasts anything from a second to a day.
+fn routine(seed: Int) -> Text {
+  var rng = random.new(seed), start = "roof low", changes = ""
+  for signal in [Signal.underground_empty, Signal.underground_line_dry, Signal.borewell_line_dry] {
+    if rng.chance(0.3) { start.add("; {signal.when_set}") }
+  }
+
+  troubles = [Signal.power_cut, Signal.underground_empty, Signal.roof_full, Signal.reset_pressed]
+  count = rng.between(1, 2)
+  for signal in rng.sample(troubles, count) {
+    for change in [signal.when_set, signal.when_cleared] {
+      longest = [12, 60, 900, 86_400][rng.below(4)]
+      changes.add("; {change}; wait {rng.between(1, longest)}s")
+    }
+  }
+
+  repeats = min(21 * 86_400 / helpers.history_of(changes).seconds(), 3000)
+  "{start}; wait 4s{changes.repeat(repeats)}"
+}
+
+test "so does any routine of trouble" {
+  set_time_limit(2m)
+  expect days_played(routine(each(0..10))) < half_a_year_of_work
 }
