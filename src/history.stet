@@ -34,6 +34,12 @@ pub fn History.add(edit self, span: Span) {
   }
 }
 
+pub fn History.from_spans(spans: [Span]) -> History {
+  var history = History()
+  for span in spans { history.add(span) }
+  history
+}
+
 // Every signal starts out false. A change that no wait follows lasts no time, so it's left out.
 pub fn History.from_steps(steps: [Step]) -> History {
   claim length(result.spans) == waited(steps)

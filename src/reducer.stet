@@ -130,10 +130,9 @@ fn Search.shorten_waits(edit self) {
 }
 
 fn shortened(history: History, index: Int, cut: Int) -> History {
-  var spans = copy history.spans, shorter = History()
+  var spans = copy history.spans
   spans[index].seconds -= cut
-  for span in spans { shorter.add(span) }
-  shorter
+  History.from_spans(spans)
 }
 
 // A run and its rest can only shrink in step, a few seconds in each round. This takes all that has
