@@ -164,15 +164,12 @@ pub fn Controller.tick(edit self, panel: Panel) -> Status {
   // Only a new press clears a fault.
   spec is_press = panel.reset_pressed and not past.is_reset_down(old @seconds)
   claim every source: Source {
-    if past.has_fault(old @seconds, source) and not is_press {
-      past.has_fault(@seconds, source)
-    }
+    if past.has_fault(old @seconds, source) and not is_press { past.has_fault(@seconds, source) }
   }
 
   // A source only gets a fault, or has one after a press, by being pumped with no flow.
   claim every source: Source {
-    if past.has_fault(@seconds, source)
-        and (is_press or not past.has_fault(old @seconds, source)) {
+    if past.has_fault(@seconds, source) and (is_press or not past.has_fault(old @seconds, source)) {
       past.pump(old @seconds) == source and not panel.has_flow
     }
   }

@@ -112,8 +112,8 @@ pub spec fn is_press(seconds: [Second]) -> Bool {
   is_reset_down(seconds) and not is_reset_down(seconds[..seconds.size - 1])
 }
 
-// Whether a press calls for water in the latest second. A new one does at once, and one that's still
-// owed some pumping does whenever the switches are settled.
+// Whether a press calls for water in the latest second. A new one does at once, and one that's
+// still owed some pumping does whenever the switches are settled.
 pub spec fn press_calls(seconds: [Second]) -> Bool {
   is_press(seconds)
     or (readings(seconds) is not none and owed_to_press(seconds[..seconds.size - 1]) > 0)
