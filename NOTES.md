@@ -9,7 +9,8 @@ None.
 3. A power cut never shortens a required rest.
 4. The borewell is chosen only when the underground tank can't be used.
 5. When the roof needs water and nothing forbids pumping, the pump runs.
-6. Every disagreement is reported, with a history that really shows it.
+6. Every disagreement is reported, with a history that really shows it, and that has no step or
+   second to spare.
 7. The replacement never pumps for more than 40 minutes in one fill, however often it's interrupted.
 8. A power cut never gives back a fill's pumping time, or a dry second that was counted.
 9. In a trial, each roof's water adds up to the millilitre: the start plus all that's lifted equals
@@ -44,6 +45,9 @@ None.
 - A cause that lasts, such as a fault or a stuck switch, is only traced once. A disagreement shares
   the history of the last one like it, if its cause is older than that one, and over 6 hours old.
   Alike means the same inputs, and the same pumps and reasons, then and at the start or stop before.
+- Tracing has a budget of work, which grows with the history's length. A disagreement that it can't
+  cover shares the history of the last one like it, or else of the last with the same headline. If
+  there's none, it gets a lookalike. The same input always gives the same report.
 - A history begins with new controllers and steady power. The filter has its first readings in the
   fourth second, and does again after each cut.
 - A reduced history is of switch contacts and not of water, so a tank may empty in seconds there.

@@ -32,7 +32,8 @@ The last of those prints this, in part. U is the underground tank and B is the b
           power on
           wait 4s
 
-A simulated year takes about 20 seconds. `--days` can be at most 3660.
+A simulated year takes about 25 seconds, and replaying a few months of trouble takes less than half
+as long. `--days` can be at most 3660.
 
 ## Topping up the roof
 Before a shutdown, press the reset button beside the pump. That clears both faults, and the
@@ -81,7 +82,7 @@ house and reads its own switches, and both houses get the same days.
     tmp/main trial --days 365 --seed 5      # the days that simulate has with those options
     tmp/main trial --diary < morning.txt    # your own days, with no --days or --seed
 
-A year's trial takes about a quarter as long as a year's `simulate`. This diary has an airlock and a
+A year's trial takes about a third as long as a year's `simulate`. This diary has an airlock and a
 short cut:
 
     roof holds 20
@@ -165,8 +166,10 @@ minutes. Pumping for 30 seconds with no flow gives that source a fault, until re
 
 ## Limits
 - A switch that never settles raises no fault, and after a cut it keeps both pumps off.
-- A reduced history ends as its disagreement did, but may get there by another cause.
-- Reducing a disagreement whose cause built up over days or weeks can take minutes.
+- A reduced history ends as its disagreement did, but may get there by another cause. To keep reports
+  quick, a disagreement that keeps coming round, or whose cause is very old or tangled, may share an
+  earlier one's history. If it's the first of its kind it gets a made-up lookalike, which as a last
+  resort has changes that never happened, and can be longer than what did.
 
 ## What's proved
 These rules hold for the replacement in every second, whenever the power fails. They're about what
@@ -224,7 +227,9 @@ program runs.
   give the same reasons, and that no one step or second can be taken out. A shorter history may
   still exist.
 - That twice the days or the noise take about twice the work, even with a stuck switch or a fault
-  that nobody resets. A cause that builds up over days can take far more.
+  that nobody resets, and that weeks of flapping, cuts or presses take less than a simulated year.
+  slow/speed.sh times that by the clock.
+- That every kind of disagreement has a lookalike.
 - That exactly 3660 days are allowed, and which line a longer history is refused at.
 - That a trial has the days of its diary, or those of `simulate` with the same old pump, and that it
   lasts 3660 days at most.

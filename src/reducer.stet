@@ -1,10 +1,33 @@
 // Cuts a history down to what a disagreement needs, by replaying smaller ones on new controllers.
+import ./days { day_seconds }
 import ./history { History, Seconds, Span, Step }
 import ./inputs { Inputs }
+import ./lookalike
 import ./shadow { Actions, Phase }
 
-// A cause this recent is cheap to trace, so it's always looked for.
+// A cause this recent is cheap to trace, so it's worth looking for again.
 const recent_seconds = 6 * 3600
+
+// Work is counted in seconds played, and not by the clock, so a history always gets the same
+// report. A span takes about as long as 20 of those, and a call to the C code as long as 1,000.
+fn work_to_play(history: History) -> Int { history.seconds() + 20 * history.spans.size + 1000 }
+
+// The work that tracing may do in all. It has a head start, and earns more as the history goes on.
+pub data Budget {
+  head_start: Int = 600 * day_seconds,
+  per_second: Int = 15,
+  per_trace: Int = 50 * day_seconds,  // several times what a simulated day's disagreement takes
+}
+
+// The work that may go into tracing a disagreement in that second. The first of its kind has no
+// history to share, so it always gets a try. A repeat loses least by sharing, so it leaves half of
+// the head start for the others.
+fn Budget.limit(self, now: Int, work_done: Int, is_new_kind: Bool, is_repeat: Bool) -> Int {
+  spare = @head_start + @per_second * now - work_done
+  if is_new_kind { return max(spare, @per_trace) }
+  reserve = if is_repeat { @head_start / 2 } else { 0 }
+  if spare > reserve { @per_trace } else { 0 }
+}
 
 // Two disagreements are alike if these are equal. `before` is the start or stop that came last.
 data Occasion { before: Actions?, actions: Actions, inputs: Inputs }
@@ -13,48 +36,87 @@ data Traced { start: Int, reduced: History }
 
 // Returns a history for each disagreement among these phases, in order. In its last second both
 // controllers act as they did when the disagreement began, and for the same reasons. Without any
-// one step, or any one second, they never would.
-pub fn reduce(history: History, phases: [Phase]) -> List<History> {
-  var histories = List<History>(), latest = Map<Occasion, Traced>()
+// one step, or any one second, they never would. That holds whatever the budget, which only decides
+// how many are traced to their own causes.
+pub fn reduce(history: History, phases: [Phase], budget: Budget = Budget {}) -> List<History> {
+  var histories = List<History>(), work_done = 0
+  var latest = Map<Occasion, Traced>(), latest_of_kind = Map<Actions, History>()
   for at, phase in phases {
     if not phase.is_disagreement() { continue }
     inputs = history.between(phase.start, phase.start + 1).spans[0].inputs
     occasion = Occasion { before: phases.get(at - 1)?.actions, actions: phase.actions, inputs }
-    reduced = trace_back(history, phase, latest.get(occasion))
+    last_alike = copy latest.get(occasion)
+    stand_in = last_alike?.reduced else latest_of_kind.get(phase.actions)
+    limit = budget.limit(
+      phase.start,
+      work_done,
+      is_new_kind: stand_in is none,
+      is_repeat: last_alike is not none,
+    )
+    var search = Search { goal: phase.actions, work_limit: limit }
+    reduced = search.trace_back(history, phase, last_alike) catch OutOfWork(_) {
+      stand_in else reduce_lookalike(history, phase)
+    }
+
+    work_done += search.work_done
     histories.push(copy reduced)
+    latest_of_kind[phase.actions] = copy reduced
     latest[occasion] = Traced { start: phase.start, reduced }
   }
 
   histories
 }
 
+// Some disagreements need every one of thousands of changes, as when the pumps drift a second a day
+// until they start together. Dropping steps gets nowhere then, so this cuts down a made-up history.
+fn reduce_lookalike(history: History, disagreement: Phase) -> History {
+  goal = disagreement.actions
+  real = history.between(0, disagreement.start + 1)
+  var search = Search { goal, best: lookalike.find(goal, real) else real, may_end_early: true }
+  search.shrink() catch OutOfWork(_) { panic("a search with no limit ran out of work") }
+  search.best
+}
+
+type Search {
+  goal: Actions,
+  best: History = History(),
+  may_end_early: Bool = false,
+  work_limit: Int? = none,
+  work_done: Int = 0,
+}
+
+type OutOfWork {}
+
 // A cause that lasts, such as a fault that nobody resets, brings the same disagreement round again
 // and again. So one whose cause is older than the last one like it shares that one's history.
-fn trace_back(history: History, disagreement: Phase, last_alike: Traced?) -> History {
+fn Search.trace_back(
+  edit self,
+  history: History,
+  disagreement: Phase,
+  last_alike: Traced?,
+) -> History {
   since = min(last_alike?.start else 0, disagreement.start - recent_seconds)
-  part = lead_up(history, disagreement, since) else {
+  @best = @lead_up(history, disagreement, since) else {
     return last_alike?.reduced
       else panic("a disagreement didn't happen again when its history was replayed")
   }
 
-  var search = Search { goal: disagreement.actions, best: part }
-
   // A long history that's cut carelessly often has a like disagreement with some other cause. So
   // the disagreement has to stay in the last second until too little is left for that.
-  search.shrink()
-  search.may_end_early = true
-  search.shrink()
-  search.best
+  @shrink()
+  @may_end_early = true
+  @shrink()
+  @best
 }
 
 // Looks back only as far as it must, so that a late disagreement costs no more than an early one.
 // Returns none if going back to `since` isn't enough.
-fn lead_up(history: History, disagreement: Phase, since: Int) -> History? {
+fn Search.lead_up(edit self, history: History, disagreement: Phase, since: Int) -> History? {
   end = disagreement.start + 1
   var seconds = 1
   loop {
     part = history.between(end - seconds, end)
-    times = occurrences(part, disagreement.actions)
+    times = @occurrences(part)
     if times.last() == seconds - 1 { return part }
 
     // With a switch that's stuck for weeks, the pumps cycle and the same disagreement keeps coming
@@ -65,11 +127,13 @@ fn lead_up(history: History, disagreement: Phase, since: Int) -> History? {
   }
 }
 
-fn occurrences(history: History, goal: Actions) -> List<Int> {
-  shadow.compare(history).filter(phase => phase.actions == goal).map(phase => phase.start)
+// A search only plays a history here, so it can't get past its limit.
+fn Search.occurrences(edit self, history: History) -> List<Int> {
+  work = @work_done + work_to_play(history)
+  if @work_limit is some(limit) and work > limit { fail OutOfWork {} }
+  @work_done = work
+  shadow.compare(history).filter(phase => phase.actions == @goal).map(phase => phase.start)
 }
-
-type Search { goal: Actions, best: History, may_end_early: Bool = false }
 
 fn Search.shrink(edit self) {
   loop {
@@ -84,7 +148,7 @@ fn Search.shrink(edit self) {
 // Keeps the candidate, up to the disagreement, if it has one of the right kind.
 fn Search.attempt(edit self, candidate: History) -> Bool {
   from = if @may_end_early { 0 } else { candidate.seconds() - 1 }
-  time = occurrences(candidate, @goal).first_where(start => start >= from) else return false
+  time = @occurrences(candidate).first_where(start => start >= from) else return false
   @best = candidate.between(0, time + 1)
   true
 }

@@ -28,25 +28,32 @@ fn shows(steps: [Step], goal: Actions) -> Bool {
   shadow.compare(History.from_steps(steps)).any(phase => phase.actions == goal)
 }
 
-fn expect_reduced(whole: History) {
+fn expect_nothing_to_spare(reduced: History, goal: Actions) {
+  ending = shadow.compare(reduced).last()
+  expect ending?.actions == goal and ending?.seconds == 1
+
+  steps = reduced.steps()
+  for at, step in steps {
+    expect not shows(steps[..at] + steps[at + 1..], goal)
+    if step is :wait(seconds) and seconds > 1 {
+      var shorter = copy steps
+      shorter[at] = :wait(seconds - 1)
+      expect not shows(shorter, goal)
+    }
+  }
+}
+
+fn expect_reduced(whole: History, budget: Budget = Budget {}) {
   phases = shadow.compare(whole)
   found = phases.filter(phase => phase.is_disagreement())
-  histories = reduce(whole, phases)
+  histories = reduce(whole, phases, budget)
   expect histories.size == found.size
+  var checked = Set<(List<Span>, Actions)>()
   for index, phase in found {
     reduced = histories[index]
-    ending = shadow.compare(reduced).last()
-    expect ending?.actions == phase.actions and ending?.seconds == 1
     expect reduced.seconds() <= phase.start + 1
-
-    steps = reduced.steps()
-    for at, step in steps {
-      expect not shows(steps[..at] + steps[at + 1..], phase.actions)
-      if step is :wait(seconds) and seconds > 1 {
-        var shorter = copy steps
-        shorter[at] = :wait(seconds - 1)
-        expect not shows(shorter, phase.actions)
-      }
+    if checked.add((reduced.spans, phase.actions)) {
+      expect_nothing_to_spare(reduced, phase.actions)
     }
   }
 }
@@ -63,6 +70,39 @@ const fault = "roof low; underground line dry; wait 1m; underground line primed"
 test "so does a history that's shared with an earlier disagreement" {
   set_time_limit(5m)
   expect_reduced(helpers.history_of("{fault}; wait 12h; {helpers.flicker}; wait 12h"))
+}
+
+const no_budget = Budget { head_start: 0, per_second: 0, per_trace: 0 }
+
+test "so does a lookalike, with no budget for tracing at all" (flips: Flips) {
+  set_time_limit(5m)
+  whole = helpers.flipping(flips)
+  phases = shadow.compare(whole)
+  histories = reduce(whole, phases, no_budget)
+  found = phases.filter(phase => phase.is_disagreement())
+  expect histories.size == found.size
+  for index, phase in found { expect_nothing_to_spare(histories[index], phase.actions) }
+}
+
+test "so does every history when the budget runs out partway" {
+  set_time_limit(5m)
+  trouble = each(
+    "underground empty; wait 10s; underground not empty; wait 10s; ".repeat(2160),
+    "underground line dry; {"{helpers.press}; wait 24h; ".repeat(30)}",
+  )
+  budget = Budget { head_start: 20 * day_seconds, per_second: 1, per_trace: 5 * day_seconds }
+  expect_reduced(helpers.history_of("roof low; {trouble}"), budget)
+}
+
+test "once repeats have used their share of the budget, a new cause is still traced" {
+  // Both causes have the old pump starting on the borewell, while the new one still rests.
+  fill = "roof not full; wait 1m; {helpers.flicker}; wait 1m; roof full; wait 1h; "
+  tank_empty = "underground empty; {fill.repeat(100)}underground not empty"
+  whole = helpers.history_of("roof low; {tank_empty}; underground line dry; {fill}")
+  budget = Budget { head_start: 10 * day_seconds, per_second: 0 }
+  histories = reduce(whole, shadow.compare(whole), budget).map(reduced => notation.lines(reduced))
+  expect histories[..100].all(lines => lines.has("underground empty"))
+  expect histories[100].has("underground line dry")
 }
 
 test "an old cause isn't confused with another that looked the same" {
@@ -89,7 +129,8 @@ test "a disagreement that keeps coming round is traced back one cycle, and not f
     shadow.compare(whole).last_where(phase => phase.is_disagreement()) else panic("they agree")
 
   // Cycles of 50 and 60 minutes line up every 5 hours.
-  expect lead_up(whole, latest, 0) is some(part) and part.seconds() <= 5 * 3600
+  var search = Search { goal: latest.actions }
+  expect search.lead_up(whole, latest, 0) is some(part) and part.seconds() <= 5 * 3600
 }
 
 test "a run and its rest shrink together by doubling cuts" {
