@@ -930,3 +930,27 @@ test "a held button clears no fault after a cut, and a new press does" with scen
     """
   expect_trial(input, expected)
 }
+
+test "without --diary, the report says that its days are simulated" with scenarios {
+  expected = """
+    Simulated days: 3, seed: 1
+                                    old            new
+    litres at start             600.000        600.000
+    litres underground         2398.950       2435.850
+    litres borewell            2859.300       2905.200
+    litres wanted              5032.650       5032.650
+    litres served              5027.850       5032.650
+    litres spilled                0.000          0.000
+    litres at end               830.400        908.400
+    pumping                     4h7m42s       4h11m37s
+    pumping dry                      0s             0s
+    starts                           11             10
+    faults                            0              0
+    taps short                      32s             0s
+      day 2                         32s             0s
+
+    """
+  with_tool(() => {
+    expect run_command("trial", input: "taps 150\nwait 1h\n") == CommandResult { stdout: expected }
+  })
+}
