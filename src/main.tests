@@ -954,3 +954,19 @@ test "without --diary, the report says that its days are simulated" with scenari
     expect run_command("trial", input: "taps 150\nwait 1h\n") == CommandResult { stdout: expected }
   })
 }
+
+type FewDays = Int where 1 <= it <= 2
+
+test "a trial's first line is enough to run it again" (days: FewDays?, seed: Int?) with scenarios {
+  set_time_limit(2m)
+  var command = "trial"
+  if days is some(count) { command.add(" --days={count}") }
+  if seed is some(number) { command.add(" --seed={number}") }
+  with_tool(() => {
+    outcome = run_command(command)
+    options = outcome.stdout.lines()[0]
+      .replace("Simulated days: ", "--days=")
+      .replace(", seed: ", " --seed=")
+    expect run_command("trial {options}") == outcome
+  })
+}
