@@ -82,8 +82,9 @@ house and reads its own switches, and both houses get the same days.
     tmp/main trial --days 365 --seed 5      # the days that simulate has with those options
     tmp/main trial --diary < morning.txt    # your own days, with no --days or --seed
 
-A year's trial takes about a third as long as a year's `simulate`. This diary has an airlock and a
-short cut:
+Without `--diary` it reads no input, and its report begins with a line such as
+`Simulated days: 365, seed: 5`. A year's trial takes about a third as long as a year's `simulate`.
+This diary has an airlock and a short cut:
 
     roof holds 20
     underground line dry

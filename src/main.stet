@@ -29,20 +29,22 @@ Command is cli.Cli
 Simulate is cli.Cli
 Trial is cli.Cli
 
-fn run_trial(options: Trial) -> trial.Outcome {
+fn report_trial(options: Trial) -> Text {
   if options.diary {
-    return trial.from_diary(diary.parse(io.read_stdin().utf8_lossy()))
+    return trial_report.write(trial.from_diary(diary.parse(io.read_stdin().utf8_lossy())))
   }
 
+  // The first line keeps someone who forgot --diary from taking these days for their own.
   defaults = Simulate {}
-  trial.simulated(options.seed else defaults.seed, options.days else defaults.days)
+  (days, seed) = (options.days else defaults.days, options.seed else defaults.seed)
+  "Simulated days: {days}, seed: {seed}\n" + trial_report.write(trial.simulated(seed, days))
 }
 
 fn report_for(command: Command) -> Text {
   match command {
     :simulate(options) => report.write(simulation.record(options.seed, options.days))
     :replay => report.write(notation.parse(io.read_stdin().utf8_lossy()))
-    :trial(options) => trial_report.write(run_trial(options))
+    :trial(options) => report_trial(options)
   }
 }
 

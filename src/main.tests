@@ -540,7 +540,8 @@ test "a diary takes no days or seed, even the default ones" with scenarios {
 
 test "a trial has a simulation's options, and its defaults" with scenarios {
   (options, seed, days) = each(("", 1, 3), (" --days 1 --seed 5", 5, 1))
-  stdout = trial_report.write(trial.simulated(seed, days))
+  tallies = trial_report.write(trial.simulated(seed, days))
+  stdout = "Simulated days: {days}, seed: {seed}\n{tallies}"
   with_tool(() => {
     expect run_command("trial{options}") == CommandResult { stdout }
   })

@@ -15,7 +15,8 @@ expect_balance() {
     END { exit rows != 6 || old != 0 || new != 0 }' || fail "this doesn't add up: $(head report)"
 }
 
-"$PROGRAM" trial --days 365 > report
+"$PROGRAM" trial --days 365 --seed 1000 > report
+[ "$(head -n 1 report)" = 'Simulated days: 365, seed: 1000' ] || fail "expected the days and seed"
 expect_balance
 
 starts=$("$PROGRAM" simulate --days 30 --seed 9 | grep -c '^  [0-9:]*  starts')
