@@ -48,6 +48,10 @@ replacement also fills the roof, even if it isn't low. The old controller only c
   full, the pump rests, and then goes on until it has run for 40 minutes since the latest press.
   A cut doesn't make it forget.
 
+**Clear an airlock before you press.** If one has put the pump on the borewell, a press clears the
+underground tank's fault, and so takes the pump off the borewell. It rests, runs dry for 30 seconds,
+and rests again before it goes back. Close to a shutdown, that can leave less water than no press.
+
 This shows a top-up:
 
     printf 'wait 1m\nreset pressed\nwait 1s\nreset released\nwait 10m\n' | tmp/main replay
@@ -167,10 +171,23 @@ minutes. Pumping for 30 seconds with no flow gives that source a fault, until re
 
 ## Limits
 - A switch that never settles raises no fault, and after a cut it keeps both pumps off.
-- A reduced history ends as its disagreement did, but may get there by another cause. To keep reports
-  quick, a disagreement that keeps coming round, or whose cause is very old or tangled, may share an
-  earlier one's history. If it's the first of its kind it gets a made-up lookalike, which as a last
-  resort has changes that never happened, and can be longer than what did.
+- A press before an airlock is cleared takes the replacement off the borewell, and can leave less
+  water than no press.
+- Nobody can clear a fault without asking for a fill. If the full switch is stuck open, a press
+  pumps for 40 minutes, and may spill nearly 1,000 litres.
+- Nothing limits the number of fills. With the low switch stuck closed and the full switch stuck
+  open, both pumps go on spilling water.
+- One stuck roof switch can leave the house dry, with no fault. If it's the full switch that's stuck
+  closed, the button can't help.
+- A flicker every 2 minutes keeps the replacement off.
+- If cuts end every run after one second, the replacement never sees that a line is dry. So it
+  raises no fault, and never tries the borewell.
+- A flapping underground empty switch all but stops the replacement, since each change of the
+  reading stops it and costs a rest. The old pump stays on the borewell.
+- A reduced history ends as its disagreement did, but may get there by another cause. To keep
+  reports quick, a disagreement that keeps coming round, or whose cause is very old or tangled, may
+  share an earlier one's history. If it's the first of its kind it gets a made-up lookalike, which
+  as a last resort has changes that never happened, and can be longer than what did.
 
 ## What's proved
 These rules hold for the replacement in every second, whenever the power fails. They're about what
@@ -182,9 +199,9 @@ believes a stuck switch, so the roof can still overflow or run empty.
 - A source gets a fault at its 30th dry second since it last gave water or got a fault, and at no
   other time. No cut, stop or reset lowers that count. The last second before a cut isn't counted,
   wet or dry, since flow is only seen a second later.
-- Only a new press clears a fault, and never a power cut or a button that stays down. It clears both,
-  except a fault that's raised in that same second. So until it gives water or there's a new press,
-  a line is seen to run dry for 30 seconds at most.
+- Only a new press clears a fault, and never a power cut or a button that stays down. It clears
+  both, except a fault that's raised in that same second. So after it last gave water or there was a
+  new press, a line is seen to run dry for 30 seconds at most.
 - The pump never starts before its whole rest is over, or within 2 minutes of the power returning.
   Only time with power counts as rest.
 - The pump only runs during a fill. A fill begins when the roof reads low or reset is pressed, or to
@@ -193,10 +210,10 @@ believes a stuck switch, so the roof can still overflow or run empty.
 - All of a fill's runs share those 40 minutes, and no cut or press gives any back. So even with the
   full switch stuck open, the pump runs for 40 minutes at most after the last low reading or press.
 - During a fill, the pump runs whenever the rules above allow it.
-- After a press, the pump runs whenever the rules above allow it, until the roof reads full or it has
-  run for 40 minutes since that press.
-- One press begins one fill at most. While the button is held and the roof doesn't read low, the
-  pump runs for 40 minutes at most, however many cuts there are.
+- After a press, the pump runs whenever the rules above allow it, until the roof reads full or it
+  has run for 40 minutes since that press.
+- While the button is held and the roof doesn't read low, the pump runs for 40 minutes at most,
+  however many cuts there are.
 
 These are proved of every trial:
 - Each roof's water adds up, to the millilitre: the start plus all that's lifted equals what's
@@ -221,6 +238,7 @@ program runs.
 - All of the C code: the old controller, the filter, and the wiring in src/firmware.c, through which
   the replacement's readings, cuts, dry lines and resets all pass.
 - Which reason the replacement gives when several are true, and that the report shows that one.
+- That one press begins one fill at most.
 - That the report puts each controller in its own column.
 - That the report marks and lists every disagreement once, with its time and length. The test finds
   them for itself, by comparing the two pumps second by second.
