@@ -1,5 +1,6 @@
-// Reads lines with semicolons between them.
-fn diary_of(lines: Str) -> Diary { parse(lines.replace(";", "\n")) }
+import ./helpers
+
+fn diary_of(steps: Str) -> Diary { parse(helpers.as_lines(steps)) }
 
 expect parse("").entries.is_empty() and parse("# nothing yet\n\n").entries.is_empty()
 

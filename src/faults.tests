@@ -1,16 +1,15 @@
-// The rules for faults are the same for both sources, and in both controllers but for what a stop
-// does to the count of dry seconds. So most of these tests try all four pairs.
-import ./firmware { Board }
-import ./helpers { flicker }
+// The rules for faults are the same for both sources, and the controllers share most of them, so
+// most of these tests try all four pairs. The replacement differs in keeping its dry seconds
+// through a stop, in clearing faults only once for a held button, and in filling after a press.
+import ./helpers { flicker, press }
 import ./replacement
 
 type Version = older | newer
 
 fn Version.play(self, steps: Str) -> Text {
   history = helpers.history_of(steps)
-  var board = Board.new()
   helpers.describe(match self {
-    :older => board.play(history.spans)
+    :older => helpers.play_older(history)
     :newer => replacement.play(history)
   })
 }
@@ -66,8 +65,8 @@ test "nor does flow from the other source, or a new fill" {
 test "a fault outlasts a cut, until it's reset" {
   (version, line) = (each(Version.all), each(Line.all))
   cut = each("1s", "5h")
-  steps = "{line.faulted()}; power off; wait {cut}; power on; wait 1h3s; reset pressed; wait 1s"
-  expect version.play("{steps}; reset released; wait 59s")
+  steps = "{line.faulted()}; power off; wait {cut}; power on; wait 1h3s; {press}"
+  expect version.play("{steps}; wait 59s")
     .ends_with("no_power {cut}, unsettled 3s, no_source 1h, {line.name} 1m")
 }
 
@@ -81,7 +80,7 @@ test "the reset button does nothing while the power is off" {
 test "a reset works before the switches settle, and a cut doesn't bring the fault back" {
   (version, line) = (each(Version.all), each(Line.all))
   filled = "roof not low; roof full; wait 1m; roof not full"
-  reset = "{flicker}; reset pressed; wait 1s; reset released; {flicker}"
+  reset = "{flicker}; {press}; {flicker}"
   ending = match version {
     :older => "idle 1h4s, {line.name} 1m"
     :newer => "mains_wait 1m57s, {line.name} 40m, run_limit 1s, idle 18m6s, resting 1m"  // a top-up
@@ -93,15 +92,14 @@ test "a reset works before the switches settle, and a cut doesn't bring the faul
 
 test "a line that's still dry after a reset gets 30 seconds, and another fault" {
   (version, line) = (each(Version.all), each(Line.all))
-  reset = "reset pressed; wait 1s; reset released"
-  expect version.play("{line.faulted()}; {line.name} line dry; {reset}; wait 1h30s")
+  expect version.play("{line.faulted()}; {line.name} line dry; {press}; wait 1h30s")
     .ends_with("no_source 1h26s, {line.name} 30s, no_flow 1s, no_source 1h")
 }
 
 test "one reset clears both faults" {
   (version, line) = (each(Version.all), each(Line.all))
   faults = "roof low; underground line dry; borewell line dry; wait 1h"
-  reset = "{line.needed}; {line.name} line primed; wait 1m; reset pressed; wait 1s; reset released"
+  reset = "{line.needed}; {line.name} line primed; wait 1m; {press}"
   timeline = version.play("{faults}; {reset}; wait 59s")
   expect timeline.count("30s, no_flow 1s") == 2 and timeline.ends_with("{line.name} 1m")
 }

@@ -1,6 +1,6 @@
 // These tests call the real C code.
 import ./days { level_switches }
-import ./helpers { flicker }
+import ./helpers { flicker, underground_fault }
 
 // What the roof's low switch reads in each second: 1, 0, or ? while there are no readings.
 fn roof_low_readings(steps: Str) -> Text {
@@ -33,8 +33,7 @@ test "the filter believes a noisy switch that's mostly closed" {
 }
 
 test "the filter starts again after a power cut" {
-  expect roof_low_readings("roof low; wait 5s; power off; wait 1s; power on; wait 5s")
-    == "???11????11"
+  expect roof_low_readings("roof low; wait 5s; {flicker}; wait 5s") == "???11????11"
 }
 
 test "there are no readings until every switch has settled" {
@@ -62,8 +61,7 @@ test "each switch takes 8 seconds to be believed, either way" {
 }
 
 fn play(steps: Str) -> Text {
-  var board = Board.new()
-  helpers.describe(board.play(helpers.history_of(steps).spans))
+  helpers.describe(helpers.play_older(helpers.history_of(steps)))
 }
 
 test "the old controller fills the roof from low to full" {
@@ -98,8 +96,8 @@ test "the old controller changes to the borewell when the underground tank is em
 }
 
 test "the old controller remembers a fault through a cut, until it's reset" {
-  fault = "roof low; borewell empty; underground line dry; wait 1m; underground line primed"
-  expect play("{fault}; power off; wait 1s; power on; wait 1h3s; reset pressed; wait 1s").ends_with(
+  fault = "roof low; borewell empty; {underground_fault}"
+  expect play("{fault}; {flicker}; wait 1h3s; reset pressed; wait 1s").ends_with(
     "30s, no_flow 1s, no_source 26s, no_power 1s, unsettled 3s, no_source 1h, underground 1s"
   )
 }
@@ -110,7 +108,7 @@ test "the old controller remembers whole minutes of run time through a cut" {
 }
 
 test "the old controller forgets a rest in a cut" {
-  expect play("roof low; wait 41m; power off; wait 1s; power on; wait 4s")
+  expect play("roof low; wait 41m; {flicker}; wait 4s")
     .ends_with("resting 56s, no_power 1s, unsettled 3s, underground 1s")
 }
 

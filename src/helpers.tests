@@ -1,13 +1,26 @@
+// What several test files share. Steps are written on one line, with semicolons between them.
+import ./firmware { Board }
 import ./history { History, Span }
 import ./inputs { Inputs, Signal, Switches }
 import ./notation
-import ./timeline { Source, Stretch }
+import ./timeline { Source, Status, Stretch }
 
 pub const flicker = "power off; wait 1s; power on"
 pub const press = "reset pressed; wait 1s; reset released"
 
-// Reads steps with semicolons between them.
-pub fn history_of(steps: Str) -> History { notation.parse(steps.replace(";", "\n")) }
+// If the pump is drawing from the underground tank, these steps give that tank a fault.
+pub const underground_fault = "underground line dry; wait 1m; underground line primed"
+
+// Gives a history or a diary as the command reads it, with a step on each line.
+pub fn as_lines(steps: Str) -> Text { steps.replace(";", "\n") }
+
+pub fn history_of(steps: Str) -> History { notation.parse(as_lines(steps)) }
+
+// The old controller's timeline, as replacement.play gives the new one's.
+pub fn play_older(history: History) -> List<Stretch> {
+  var board = Board.new()
+  board.play(history.spans)
+}
 
 // Gives a timeline in a line, such as "underground 5m, roof_full 1s".
 pub fn describe(stretches: [Stretch]) -> Text {
@@ -21,6 +34,10 @@ pub fn describe(stretches: [Stretch]) -> Text {
   })
 
   parts.join(", ")
+}
+
+pub fn each_status(stretches: [Stretch]) -> List<Status> {
+  stretches.flat_map(stretch => List.filled(stretch.seconds, stretch.status))
 }
 
 // Gives the source that's pumped in each second, or none if the pump is off.

@@ -5,8 +5,8 @@ test "a second at a time, the old controller does what it does with a whole hist
   flips: List<(Signal, Pause)>,
 ) {
   whole = helpers.flipping(flips)
-  var board = Board.new(), incumbent = Incumbent()
+  var incumbent = Incumbent()
   expect whole.spans.flat_map(
     span => List.filled_by(span.seconds, _ => incumbent.tick(span.inputs))
-  ) == board.play(whole.spans).flat_map(stretch => List.filled(stretch.seconds, stretch.status))
+  ) == helpers.each_status(helpers.play_older(whole))
 }

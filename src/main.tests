@@ -79,9 +79,8 @@ test "a cut that lasts no time is refused, and not left out" with scenarios {
   })
 }
 
-// Takes steps with semicolons between them.
 fn expect_replay(steps: Str, expected: Str) {
-  input = steps.replace(";", "\n")
+  input = helpers.as_lines(steps)
   with_tool(() => {
     expect run_command("replay", input: input) == CommandResult { stdout: expected }
   })
@@ -233,8 +232,7 @@ test "cuts don't keep the replacement pumping a dry line" with scenarios {
 }
 
 test "a cut hides the 30th dry second, and a reset leaves the other 29" with scenarios {
-  reset = "reset pressed; wait 1s; reset released"
-  steps = "underground line dry; roof low; wait 33s; {flicker}; wait 1m; {reset}; wait 3m"
+  steps = "underground line dry; roof low; wait 33s; {flicker}; wait 1m; {press}; wait 3m"
   expected = """
     Day 1
                 old                         new

@@ -1,4 +1,4 @@
-import ./helpers { Flips }
+import ./helpers { Flips, flicker, press, underground_fault }
 import ./history { Step }
 import ./notation
 
@@ -65,11 +65,9 @@ test "a reduced history ends in its disagreement, and has no step or second to s
   expect_reduced(helpers.flipping(flips))
 }
 
-const fault = "roof low; underground line dry; wait 1m; underground line primed"
-
 test "so does a history that's shared with an earlier disagreement" {
   set_time_limit(5m)
-  expect_reduced(helpers.history_of("{fault}; wait 12h; {helpers.flicker}; wait 12h"))
+  expect_reduced(helpers.history_of("roof low; {underground_fault}; wait 12h; {flicker}; wait 12h"))
 }
 
 const no_budget = Budget { head_start: 0, per_second: 0, per_trace: 0 }
@@ -88,7 +86,7 @@ test "so does every history when the budget runs out partway" {
   set_time_limit(5m)
   trouble = each(
     "underground empty; wait 10s; underground not empty; wait 10s; ".repeat(2160),
-    "underground line dry; {"{helpers.press}; wait 24h; ".repeat(30)}",
+    "underground line dry; {"{press}; wait 24h; ".repeat(30)}",
   )
   budget = Budget { head_start: 20 * day_seconds, per_second: 1, per_trace: 5 * day_seconds }
   expect_reduced(helpers.history_of("roof low; {trouble}"), budget)
@@ -96,7 +94,7 @@ test "so does every history when the budget runs out partway" {
 
 test "once repeats have used their share of the budget, a new cause is still traced" {
   // Both causes have the old pump starting on the borewell, while the new one still rests.
-  fill = "roof not full; wait 1m; {helpers.flicker}; wait 1m; roof full; wait 1h; "
+  fill = "roof not full; wait 1m; {flicker}; wait 1m; roof full; wait 1h; "
   tank_empty = "underground empty; {fill.repeat(100)}underground not empty"
   whole = helpers.history_of("roof low; {tank_empty}; underground line dry; {fill}")
   budget = Budget { head_start: 10 * day_seconds, per_second: 0 }
@@ -108,15 +106,16 @@ test "once repeats have used their share of the budget, a new cause is still tra
 test "an old cause isn't confused with another that looked the same" {
   // Each fill ends with the old pump starting on the borewell, while the new one still rests.
   rest = "roof full; wait 12h; roof not full"
-  cut = "wait 1m; {helpers.flicker}; wait 1m; {rest}"
+  cut = "wait 1m; {flicker}; wait 1m; {rest}"
   tank_empty = "underground empty; {cut}; underground not empty"
   long_run = "wait 51m; {rest}"
-  reduced = reduce_all("{fault}; {rest}; {tank_empty}; {cut}; {long_run}; {cut}; wait 1s")
+  reduced = reduce_all(
+    "roof low; {underground_fault}; {rest}; {tank_empty}; {cut}; {long_run}; {cut}; wait 1s"
+  )
 
-  flicker = "power off; wait 1s; power on; wait 4s"
-  after_fault = "roof low; underground line dry; wait 34s; {flicker}"
+  after_fault = "roof low; underground line dry; wait 34s; {flicker}; wait 4s"
   expect reduced == [
-    "roof low; underground empty; wait 4s; {flicker}",
+    "roof low; underground empty; wait 4s; {flicker}; wait 4s",
     after_fault,
     "roof low; underground line dry; wait 1h34s",
     after_fault,

@@ -1,4 +1,4 @@
-import ./helpers { Pause, flicker, press }
+import ./helpers { Pause, flicker, press, underground_fault }
 import ./inputs { Signal }
 import ./simulation
 import ./timeline { Source }
@@ -27,11 +27,11 @@ test "a full switch that's stuck open gets one run, even if the power fails as t
 
 // The ways to break off a run. Each leaves a source that can be used.
 table Interruption | steps: Str {
-  cut              | "power off; wait 1s; power on"
+  cut              | flicker
   tank_empties     | "underground empty"
   tanker_comes     | "underground not empty"
   both_empty       | "underground empty; borewell empty; wait 1m; borewell not empty"
-  fault_and_reset  | "underground line dry; wait 1m; underground line primed; reset pressed"
+  fault_and_reset  | "{underground_fault}; reset pressed"
 }
 
 test "a full switch that's stuck open gets 40 minutes from the last call, whatever interrupts" (
@@ -309,8 +309,7 @@ test "it keeps the rules through generated histories" (flips: List<(Signal, Paus
 }
 
 fn old_breaches(history: History) -> Set<Breach> {
-  var board = firmware.Board.new()
-  breaches(history, board.play(history.spans), is_older: true)
+  breaches(history, helpers.play_older(history), is_older: true)
 }
 
 test "the old controller only breaks the rules on rests and the borewell" (
@@ -338,7 +337,7 @@ test "it leaves the borewell when a tanker comes, and the old controller doesn't
 fn expect_same_by_second(whole: History) {
   var live = Replacement()
   expect whole.spans.flat_map(span => List.filled_by(span.seconds, _ => live.tick(span.inputs)))
-    == play(whole).flat_map(stretch => List.filled(stretch.seconds, stretch.status))
+    == helpers.each_status(play(whole))
 }
 
 test "a second at a time, it does what it does with a whole history" (

@@ -1,6 +1,6 @@
 import random
-import ./firmware { Board, Firmware }
-import ./helpers { Flips, flicker }
+import ./firmware { Firmware }
+import ./helpers { Flips, flicker, press, underground_fault }
 import ./inputs { Signal }
 import ./replacement
 import ./simulation
@@ -114,8 +114,8 @@ data Difference { start: Int, seconds: Int }
 // Compares the two pumps second by second. It uses nothing from shadow.stet, so that it can't
 // share a mistake with the report.
 fn differences(history: History) -> List<Difference> {
-  var board = Board.new(), found = List<Difference>()
-  older = helpers.pump_by_second(board.play(history.spans))
+  var found = List<Difference>()
+  older = helpers.pump_by_second(helpers.play_older(history))
   newer = helpers.pump_by_second(replacement.play(history))
   for now in 0..history.seconds() {
     if older[now] == newer[now] { continue }
@@ -166,16 +166,16 @@ fn seconds_played(steps: Str) -> Int {
 
 test "with a fault that nobody resets, twice the days take about twice the work" {
   set_time_limit(5m)
-  fault = "roof low; underground line dry; wait 1m; underground line primed"
+  fault = "roof low; {underground_fault}"
   expect seconds_played("{fault}; wait 2d") < 3 * seconds_played("{fault}; wait 1d")
 }
 
 // Things that happen once, and that a controller may then remember for good.
 table Cause         | steps: Str {
   nothing           | "roof low"
-  underground_fault | "roof low; underground line dry; wait 1m; underground line primed"
+  underground_fault | "roof low; {underground_fault}"
   tanker            | "roof low; underground empty; wait 1m; underground not empty"
-  pumps_out_of_step | "roof low; wait 1m; power off; wait 1s; power on"
+  pumps_out_of_step | "roof low; wait 1m; {flicker}"
 }
 
 // What happens day after day. In all but the last, the roof's low switch is stuck.
@@ -185,7 +185,7 @@ fn Routine.steps(self, count: Int) -> Text {
   var rng = random.new(1)
   days = List.filled_by(count, _ => match self {
     :quiet => "wait 1d"
-    :nightly_reset => "wait 1d; reset pressed; wait 1s; reset released"
+    :nightly_reset => "wait 1d; {press}"
     :cuts => "wait {rng.between(10, 1430)}m; {flicker}; wait {rng.between(10, 1430)}m; {flicker}"
     :fills => "roof not full; wait 10m; {flicker}; wait 20m; roof full; wait 8h; ".repeat(3)
   })

@@ -1,4 +1,4 @@
-import ./helpers
+import ./helpers { flicker }
 
 fn disagreements(steps: Str) -> List<Phase> {
   compare(helpers.history_of(steps)).filter(phase => phase.is_disagreement())
@@ -16,7 +16,7 @@ test "they disagree on when to start after a flicker" {
     newer: Action { previous: none, status: :off(:resting) },
   }
 
-  expect disagreements("roof low; wait 1m; power off; wait 1s; power on; wait 10m")
+  expect disagreements("roof low; wait 1m; {flicker}; wait 10m")
     == [Phase { start: 64, seconds: 177, actions }]
 }
 

@@ -1,4 +1,4 @@
-import ./firmware { Board, Firmware }
+import ./firmware { Firmware }
 import ./helpers
 import ./history { Span }
 
@@ -13,8 +13,7 @@ test "the old pump gets the inputs that it gets in a simulation, and does the sa
   Outcome { older, newer } = simulated(seed, 6)
   expect spans_played_since(calls) == in_simulation
 
-  var board = Board.new()
-  stretches = board.play(recorded.spans)
+  stretches = helpers.play_older(recorded)
   runs = stretches.filter(stretch => stretch.status is :running(_))
   expect older.starts == runs.size and older.pumped_seconds == runs.sum(run => run.seconds)
   expect older.faults == stretches.count(stretch => stretch.status == :off(:no_flow))
@@ -28,7 +27,7 @@ test "the same seed gives the same trial, and another doesn't" {
   expect simulated(8, 2) != simulated(7, 2)
 }
 
-fn trial_of(lines: Str) -> Outcome { from_diary(diary.parse(lines.replace(";", "\n"))) }
+fn trial_of(steps: Str) -> Outcome { from_diary(diary.parse(helpers.as_lines(steps))) }
 
 test "each fault is counted, even if reset clears it at once" {
   airlock = "roof holds 0; underground line dry"
