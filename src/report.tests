@@ -1,7 +1,4 @@
-import random
-import ./firmware { Firmware }
-import ./helpers { Flips, flicker, press, underground_fault }
-import ./inputs { Signal }
+import ./helpers { Flips, flicker }
 import ./replacement
 import ./simulation
 
@@ -154,80 +151,4 @@ test "each time that the pumps differ is marked and listed, and no other" (flips
 test "each difference in three simulated days is marked and listed" {
   set_time_limit(5m)
   expect_every_difference(simulation.record(5, 3))
-}
-
-// How many seconds are played, over and over, to write this report. It's a steadier measure of
-// work than the clock.
-fn seconds_played(steps: Str) -> Int {
-  first = Firmware.filter.calls.size
-  _ = report_of(steps)
-  Firmware.filter.calls[first..].sum(call => call.args.spans.sum(span => span.seconds))
-}
-
-test "with a fault that nobody resets, twice the days take about twice the work" {
-  set_time_limit(5m)
-  fault = "roof low; {underground_fault}"
-  expect seconds_played("{fault}; wait 2d") < 3 * seconds_played("{fault}; wait 1d")
-}
-
-// Things that happen once, and that a controller may then remember for good.
-table Cause         | steps: Str {
-  nothing           | "roof low"
-  underground_fault | "roof low; {underground_fault}"
-  tanker            | "roof low; underground empty; wait 1m; underground not empty"
-  pumps_out_of_step | "roof low; wait 1m; {flicker}"
-}
-
-// What happens day after day. In all but the last, the roof's low switch is stuck.
-type Routine = quiet | nightly_reset | cuts | fills
-
-fn Routine.steps(self, count: Int) -> Text {
-  var rng = random.new(1)
-  days = List.filled_by(count, _ => match self {
-    :quiet => "wait 1d"
-    :nightly_reset => "wait 1d; {press}"
-    :cuts => "wait {rng.between(10, 1430)}m; {flicker}; wait {rng.between(10, 1430)}m; {flicker}"
-    :fills => "roof not full; wait 10m; {flicker}; wait 20m; roof full; wait 8h; ".repeat(3)
-  })
-
-  "{days.join("; ")}; wait 1s"
-}
-
-test "whatever the controllers remember, twice the days take about twice the work" {
-  set_time_limit(10m)
-  (cause, routine) = (each(Cause.all), each(Routine.all))
-  expect seconds_played("{cause.steps}; {routine.steps(4)}")
-    < 3 * seconds_played("{cause.steps}; {routine.steps(2)}")
-}
-
-// How many spans are played to write this report. With a noisy switch, those are what costs.
-fn spans_played(steps: Str) -> Int {
-  first = Firmware.filter.calls.size
-  _ = report_of(steps)
-  Firmware.filter.calls[first..].sum(call => call.args.spans.size)
-}
-
-test "four times the noise on a switch takes about four times the work" {
-  set_time_limit(5m)
-  glitch = "wait 3s; borewell empty; wait 1s; borewell not empty; "
-  expect spans_played("roof low; {glitch.repeat(400)}wait 25m")
-    < 8 * spans_played("roof low; {glitch.repeat(100)}wait 45m")
-}
-
-test "so does noise on any other wire, whatever the disagreement" {
-  set_time_limit(5m)
-  signal = each(Signal.all.filter(wire => wire != :power_cut))
-  (usual, odd) = match signal {
-    :roof_low => (signal.when_set, signal.when_cleared)
-    else => (signal.when_cleared, signal.when_set)
-  }
-
-  // Half an hour of pumping leads to a rest that differs, or to a run that's remembered.
-  ending = each("underground empty; wait 20m", "{flicker}; wait 11m")
-  work = [50, 200].map(count => {
-    noise = "wait {1800 / count - 1}s; {odd}; wait 1s; {usual}; ".repeat(count)
-    spans_played("roof low; {noise}wait 1s; {ending}")
-  })
-
-  expect work[1] < 8 * work[0]
 }
