@@ -41,7 +41,7 @@ test "each event has a line that begins it, and one that ends it" {
   expect_event(trouble.begins, trouble.ends, trouble.event)
 }
 
-test "so does each float's sticking, but no line sets its switch" {
+test "each float has a line that sticks it and one that frees it, but none that sets its switch" {
   switch = each(level_switches)
   name = switch.name.replace("_", " ")
   expect_event("{name} switch stuck", "{name} switch free", :stuck(switch))

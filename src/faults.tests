@@ -54,7 +54,7 @@ test "flow that a cut hides doesn't restart the new controller's count" {
     .contains("21s, no_power 1s, unsettled 3s, resting 2m57s, {line.name} 10s, no_flow 1s")
 }
 
-test "nor does flow from the other source, or a new fill" {
+test "flow from the other source, or a new fill, doesn't restart the new controller's count" {
   between =
     each("underground empty; wait 10m; underground not empty", "roof full; wait 10m; roof not full")
   timeline = Version.newer.play("roof low; underground line dry; wait 16s; {between}; wait 1h")

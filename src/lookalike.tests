@@ -80,7 +80,7 @@ test "a lookalike only changes what the real history does, even if both pumps ac
   expect found.spans.all(span => real.spans.any(each => each.inputs == span.inputs))
 }
 
-test "it changes other signals when those can't do it in a few steps" {
+test "a lookalike changes other signals when the real ones can't do it in a few steps" {
   // With both lines dry, a fill takes 40 presses to reach its limit.
   day = "{press}; wait 10s; {flicker}; wait 8h; "
   real = helpers.history_of("roof low; underground line dry; borewell line dry; {day.repeat(120)}")

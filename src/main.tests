@@ -314,7 +314,7 @@ test "a mistyped length is refused before anything is played" with scenarios {
   })
 }
 
-test "so is a mistyped number of days" with scenarios {
+test "more than 3660 days are refused before anything is simulated" with scenarios {
   (command, days) = (each("simulate", "trial"), each("3661", "100000", "99999999999999999999"))
   stderr = "rooftop: --days: has to be at least 1, and at most 3660 (see --help)\n"
   with_tool(() => {

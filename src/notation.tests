@@ -34,7 +34,7 @@ test "a wait over the limit is too long, however many digits it has" {
   expect parse("wait {length}") fails BadLine { number: 1, problem: :too_long }
 }
 
-test "so is a written wait that's too long for a Duration" {
+test "a written wait that a Duration can't hold is refused as too long" {
   seconds = each(1_870_269_547 + 268 * 4_294_967_295, 3_600_000_000_000, Int.max_value())
   written = History.from_steps([:set(:power_cut, true), :wait(seconds)])
   expect parse(lines(written).join("\n")) fails BadLine { number: 2, problem: :too_long }

@@ -65,14 +65,14 @@ test "a reduced history ends in its disagreement, and has no step or second to s
   expect_reduced(helpers.flipping(flips))
 }
 
-test "so does a history that's shared with an earlier disagreement" {
+test "a shared history ends in its disagreement, with nothing to spare" {
   set_time_limit(5m)
   expect_reduced(helpers.history_of("roof low; {underground_fault}; wait 12h; {flicker}; wait 12h"))
 }
 
 const no_budget = Budget { head_start: 0, per_second: 0, per_trace: 0 }
 
-test "so does a lookalike, with no budget for tracing at all" (flips: Flips) {
+test "with no budget, a history ends in its disagreement, with nothing to spare" (flips: Flips) {
   set_time_limit(5m)
   whole = helpers.flipping(flips)
   phases = shadow.compare(whole)
@@ -82,7 +82,7 @@ test "so does a lookalike, with no budget for tracing at all" (flips: Flips) {
   for index, phase in found { expect_nothing_to_spare(histories[index], phase.actions) }
 }
 
-test "so does every history when the budget runs out partway" {
+test "if the budget runs out, each history ends in its disagreement, with nothing to spare" {
   set_time_limit(5m)
   trouble = each(
     "underground empty; wait 10s; underground not empty; wait 10s; ".repeat(2160),

@@ -5,7 +5,7 @@ import ./timeline { Source }
 
 fn timeline_of(steps: Str) -> Text { helpers.describe(play(helpers.history_of(steps))) }
 
-test "it fills the roof from low to full" {
+test "the replacement fills the roof from low to full" {
   expect timeline_of("wait 1m; roof low; wait 1m; roof not low; wait 20m; roof full; wait 1m")
     == "unsettled 3s, idle 1m4s, underground 21m, roof_full 53s"
 }
@@ -14,7 +14,7 @@ test "a roof that reads both low and full is taken as full" {
   expect timeline_of("roof low; roof full; wait 1m") == "unsettled 3s, roof_full 57s"
 }
 
-test "it runs for 40 minutes at most, and rests for half as long as it ran" {
+test "the replacement runs for 40 minutes at most, and rests for half as long as it ran" {
   expect timeline_of("roof low; wait 61m3s")
     == "unsettled 3s, underground 40m, run_limit 1s, resting 19m59s, underground 1m"
 }
@@ -77,7 +77,7 @@ test "the next fill has a fresh 40 minutes, however the last one ended" {
     .contains("underground 40m, run_limit 1s, idle")
 }
 
-test "it changes to the borewell and back, with a rest of at least 3 minutes each time" {
+test "the replacement changes to the borewell and back, resting at least 3 minutes each time" {
   expect timeline_of("roof low; wait 1m; underground empty; wait 4m")
     == "unsettled 3s, underground 1m4s, source_empty 1s, resting 2m59s, borewell 53s"
   expect timeline_of("roof low; underground empty; wait 1m; underground not empty; wait 4m")
@@ -146,7 +146,7 @@ test "a rest is put on hold during a cut" {
     .ends_with("resting 4m59s, no_power 2h, unsettled 3s, resting 14m57s, underground 1m")
 }
 
-test "it waits for 2 minutes of unbroken power" {
+test "the replacement waits for 2 minutes of unbroken power" {
   expect timeline_of("roof low; {flicker}; wait 90s; {flicker}; wait 3m")
     .ends_with("mains_wait 1m27s, no_power 1s, unsettled 3s, mains_wait 1m57s, underground 1m")
 }
@@ -303,7 +303,7 @@ fn breach_by_running(source: Source, span: FilteredSpan, faults: Set<Source>) ->
   none
 }
 
-test "it keeps the rules through generated histories" (flips: List<(Signal, Pause)>) {
+test "the replacement keeps the rules through generated histories" (flips: List<(Signal, Pause)>) {
   history = helpers.flipping(flips)
   expect breaches(history, play(history)) == Set()
 }
@@ -319,13 +319,13 @@ test "the old controller only breaks the rules on rests and the borewell" (
   expect found.all(breach => breach is :short_rest | :needless_borewell)
 }
 
-test "it keeps the rules through a simulated fortnight, in which the old one's rests are short" {
+test "the replacement keeps the rules for a simulated fortnight, but the old rests are short" {
   history = simulation.record(5, 14)
   expect breaches(history, play(history)) == Set()
   expect old_breaches(history).keys() == [:short_rest]
 }
 
-test "it leaves the borewell when a tanker comes, and the old controller doesn't" {
+test "the replacement leaves the borewell when a tanker comes, and the old controller doesn't" {
   history =
     helpers.history_of("roof low; underground empty; wait 5m; underground not empty; wait 1h")
   expect breaches(history, play(history)) == Set()
@@ -340,13 +340,13 @@ fn expect_same_by_second(whole: History) {
     == helpers.each_status(play(whole))
 }
 
-test "a second at a time, it does what it does with a whole history" (
+test "a second at a time, the replacement does what it does with a whole history" (
   flips: List<(Signal, Pause)>,
 ) {
   expect_same_by_second(helpers.flipping(flips))
 }
 
-test "a second at a time, its filter still gets over a glitch that changed no reading" {
+test "a second at a time, the filter still gets over a glitch that changed no reading" {
   glitch = "roof low; wait {each(1..8)}s; roof not low; wait {each(1..10)}s"
   expect_same_by_second(helpers.history_of("wait 1m; {glitch}; roof low; wait 1m"))
 }

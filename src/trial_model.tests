@@ -165,7 +165,7 @@ test "a diary's trial agrees with a plain house for each controller" (days: Days
   }
 }
 
-test "it agrees while every float drops and lifts, or any one thing goes wrong" {
+test "a trial agrees with a plain house while every float moves, or any one thing goes wrong" {
   (trouble, taps) = (each(Trouble.all), each(Rate.off, Rate.tap))
   quiet = Spell { flip: none, taps, delivery: :trickle, pause: :whole_run }
   flipped = Spell { ..quiet, flip: trouble }
