@@ -1,4 +1,5 @@
-// These tests run the real main, and the real C code, on a simulated machine.
+// These tests run the real main, and the real C code, on a simulated machine. This file has
+// the options and the mistakes, and commands/ has a file for each command's reports.
 import server/scenarios { CommandResult, run_command }
 import ./helpers
 
@@ -11,50 +12,16 @@ pub fn expect_output(command: Str, steps: Str, stdout: Str) {
   })
 }
 
-test "simulate prints the day that README.md shows" with scenarios {
-  chart = """
-      no power  ..................xxxxx....xxxxxxxxxxxxxxx.......................xxx....
-      old pump  ....................UU.UBB..............................BBB.............
-      new pump  ....................UUUUU.....................BBB.......BBB......BBBB...
-      disagree  ....................!!!!!!....................!!!................!!!!...
-    """
-  with_tool(() => {
-    outcome = run_command("simulate --days 1 --seed 5")
-    expect outcome.exit_code == 0 and outcome.stdout.contains(chart)
-    expect outcome.stdout.contains("#3 on day 1 at 07:10:48, for 4m2s")
-  })
-}
+// ---- Options
 
-test "a mistake in a history is reported with its line" with scenarios {
-  stderr = "rooftop: line 2: this change would last no time, so put a wait after it\n"
-  with_tool(() => {
-    expect run_command("replay", input: "wait 1s\nroof low\n")
-      == CommandResult { exit_code: 1, stderr }
-  })
-}
+expect cli.parse<Command>("rooftop", ["simulate", "--days", "3660"])
+  == :simulate(Simulate { days: 3660 })
 
 test "a number of days that can't be simulated is refused" with scenarios {
   (command, days) = (each("simulate", "trial"), each("0", "-1", "9223372036854775807"))
   with_tool(() => {
     outcome = run_command("{command} --days={days}")
     expect outcome.exit_code == 2 and outcome.stderr.contains("has to be at least 1")
-  })
-}
-
-test "a cut that lasts no time is refused, and not left out" with scenarios {
-  stderr = "rooftop: line 3: this change would last no time, so put a wait after it\n"
-  with_tool(() => {
-    expect run_command("replay", input: "roof low\nwait 5m\npower off\npower on\nwait 10m\n")
-      == CommandResult { exit_code: 1, stderr }
-  })
-}
-
-test "a mistyped length is refused before anything is played" with scenarios {
-  (input, line) =
-    each(("wait 9999999d\n", 1), ("wait 3660d\nroof low\nwait 1s\nwait 9999999d\n", 3))
-  stderr = "rooftop: line {line}: this wait takes the history over the limit of 3660 days\n"
-  with_tool(() => {
-    expect run_command("replay", input: input) == CommandResult { exit_code: 1, stderr }
   })
 }
 
@@ -66,26 +33,6 @@ test "more than 3660 days are refused before anything is simulated" with scenari
   })
 }
 
-expect cli.parse<Command>("rooftop", ["simulate", "--days", "3660"])
-  == :simulate(Simulate { days: 3660 })
-
-test "a mistake in a diary is reported with its line, and no report" with scenarios {
-  (input, message) = each(
-    (
-      "taps 150\nwait 1m\nroof low\nwait 1m\n",
-      "line 3: a diary can't set a switch, since the water in each house moves its floats",
-    ),
-    (
-      "roof holds 1000\nborewell holds 701\nwait 1m\n",
-      "line 2: a tank holds a whole number of litres, from 0 to its capacity",
-    ),
-  )
-  with_tool(() => {
-    expect run_command("trial --diary", input: input)
-      == CommandResult { exit_code: 1, stderr: "rooftop: {message}\n" }
-  })
-}
-
 test "a diary takes no days or seed, even the default ones" with scenarios {
   options = each("--diary --days 3", "--seed 1 --diary")
   stderr = "rooftop: --diary can't be used with --days or --seed (see --help)\n"
@@ -93,4 +40,45 @@ test "a diary takes no days or seed, even the default ones" with scenarios {
     expect run_command("trial {options}", input: "wait 1m\n")
       == CommandResult { exit_code: 2, stderr }
   })
+}
+
+// ---- Mistakes in a history or a diary
+
+fn expect_mistake(command: Str, input: Str, line: Int, message: Str) {
+  stderr = "rooftop: line {line}: {message}\n"
+  with_tool(() => {
+    expect run_command(command, input: input) == CommandResult { exit_code: 1, stderr }
+  })
+}
+
+const no_time = "this change would last no time, so put a wait after it"
+
+test "a mistake in a history is reported with its line" with scenarios {
+  expect_mistake("replay", "wait 1s\nroof low\n", 2, no_time)
+}
+
+test "a cut that lasts no time is refused, and not left out" with scenarios {
+  expect_mistake("replay", "roof low\nwait 5m\npower off\npower on\nwait 10m\n", 3, no_time)
+}
+
+test "a mistyped length is refused before anything is played" with scenarios {
+  (input, line) =
+    each(("wait 9999999d\n", 1), ("wait 3660d\nroof low\nwait 1s\nwait 9999999d\n", 3))
+  expect_mistake("replay", input, line, "this wait takes the history over the limit of 3660 days")
+}
+
+test "a mistake in a diary is reported with its line, and no report" with scenarios {
+  (input, line, message) = each(
+    (
+      "taps 150\nwait 1m\nroof low\nwait 1m\n",
+      3,
+      "a diary can't set a switch, since the water in each house moves its floats",
+    ),
+    (
+      "roof holds 1000\nborewell holds 701\nwait 1m\n",
+      2,
+      "a tank holds a whole number of litres, from 0 to its capacity",
+    ),
+  )
+  expect_mistake("trial --diary", input, line, message)
 }
