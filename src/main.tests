@@ -82,3 +82,11 @@ test "a mistake in a diary is reported with its line, and no report" with scenar
   )
   expect_mistake("trial --diary", input, line, message)
 }
+
+test "a mistake's line number counts comments and blank lines" with scenarios {
+  cut = "roof low\nwait 5m\n# a cut with no length\npower off\npower on\nwait 10m\n"
+  expect_mistake("replay", cut, 4, no_time)
+
+  late_level = "what a tank holds can only be given before the first wait"
+  expect_mistake("trial --diary", "taps 150\nwait 1m\n\nroof holds 500\nwait 1m\n", 4, late_level)
+}

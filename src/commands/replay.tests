@@ -1,6 +1,6 @@
 // The whole report that `replay` prints for a history.
 import server/scenarios
-import ../helpers { flicker, press }
+import ../helpers { flicker, press, underground_fault }
 import ../main { expect_output }
 
 fn expect_replay(steps: Str, expected: Str) { expect_output("replay", steps, expected) }
@@ -36,6 +36,104 @@ test "a replay prints both timelines and a reduced history" with scenarios {
 
 test "an empty history has no disagreement" with scenarios {
   expect_replay("", "The controllers never disagree.\n")
+}
+
+test "each day of a replay gets its own part, and two disagreements share a history"
+    with scenarios {
+  fill = "wait 1m; {flicker}; wait 5m; roof full"
+  steps = "wait 23h58m; roof low; {fill}; wait 6h; roof not full; {fill}; wait 42h"
+  expected = """
+    Day 1
+                00       03       06       09       12       15       18       21
+      no power  .......................................................................x
+      old pump  .......................................................................U
+      new pump  .......................................................................U
+      disagree  .......................................................................!
+
+                old                         new
+      00:00:00  off: switches not settled   off: switches not settled
+      23:58:07  starts: underground         starts: underground
+      23:59:00  stops: no power             stops: no power
+      23:59:04  starts: underground         off: resting                    #1
+
+    Day 2
+                00       03       06       09       12       15       18       21
+      no power  ..................x.....................................................
+      old pump  U.................U.....................................................
+      new pump  U.................U.....................................................
+      disagree  !.................!.....................................................
+
+                old                         new
+      00:02:01  runs on: underground        starts: underground
+      00:04:08  stops: roof full            stops: roof full
+      06:04:08  starts: underground         starts: underground
+      06:05:01  stops: no power             stops: no power
+      06:05:05  starts: underground         off: resting                    #2
+      06:08:02  runs on: underground        starts: underground
+      06:10:09  stops: roof full            stops: roof full
+
+    Day 3
+                00       03       06       09       12       15       18       21
+      no power  ........................................................................
+      old pump  ........................................................................
+      new pump  ........................................................................
+      disagree  ........................................................................
+
+      Neither pump starts or stops.
+
+    Day 4
+      Neither pump starts or stops.
+
+    2 disagreements, reduced to 1 history.
+
+    Old starts: underground. New off: resting.
+      #1 on day 1 at 23:59:04, for 2m57s
+      #2 on day 2 at 06:05:05, for 2m57s
+          roof low
+          wait 4s
+          power off
+          wait 1s
+          power on
+          wait 4s
+
+    """
+  expect_replay(steps, expected)
+}
+
+// ---- Sources
+
+test "only the replacement leaves the borewell when the underground tank is usable" with scenarios {
+  steps = "roof low; underground empty; wait 1m; underground not empty; wait 10m; "
+    + "underground empty; borewell empty; wait 5m"
+  expected = """
+    Day 1
+                old                         new
+      00:00:00  off: switches not settled   off: switches not settled
+      00:00:03  starts: borewell            starts: borewell
+      00:01:07  runs on: borewell           stops: underground is usable    #1
+      00:04:07  runs on: borewell           starts: underground             #2
+      00:11:07  stops: source empty         stops: source empty
+
+    2 disagreements, reduced to 2 histories.
+
+    Old runs on: borewell. New stops: underground is usable.
+      #1 on day 1 at 00:01:07, for 3m
+          roof low
+          underground empty
+          wait 4s
+          underground not empty
+          wait 8s
+
+    Old runs on: borewell. New starts: underground.
+      #2 on day 1 at 00:04:07, for 7m
+          roof low
+          underground empty
+          wait 4s
+          underground not empty
+          wait 3m8s
+
+    """
+  expect_replay(steps, expected)
 }
 
 // ---- A fill's 40 minutes
@@ -261,6 +359,32 @@ test "each source keeps its own dry seconds while the other runs" with scenarios
   expect_replay(steps, expected)
 }
 
+test "a fault outlasts a cut, and a press as the power returns clears it" with scenarios {
+  steps = "roof low; borewell empty; {underground_fault}; {flicker}; wait 20m; {flicker}; "
+    + "reset pressed; wait 5m"
+  expected = """
+    Day 1
+                old                         new
+      00:00:00  off: switches not settled   off: switches not settled
+      00:00:03  starts: underground         starts: underground
+      00:00:33  stops: no flow, so a fault  stops: no flow, so a fault
+      00:21:05  starts: underground         off: waiting for steady power   #1
+      00:23:02  runs on: underground        starts: underground
+
+    1 disagreement, reduced to 1 history.
+
+    Old starts: underground. New off: waiting for steady power.
+      #1 on day 1 at 00:21:05, for 1m57s
+          power off
+          roof low
+          wait 1s
+          power on
+          wait 4s
+
+    """
+  expect_replay(steps, expected)
+}
+
 // ---- Presses
 
 test "a press tops up a roof that isn't low" with scenarios {
@@ -368,6 +492,29 @@ test "a press just after a fill waits for the pump's rest" with scenarios {
 
     Old off: no fill in progress. New starts: underground.
       #1 on day 1 at 00:15:09, for 6m52s
+          wait 3s
+          reset pressed
+          wait 1s
+
+    """
+  expect_replay(steps, expected)
+}
+
+test "a press late in a fill gets one more fill, for the rest of its 40 minutes" with scenarios {
+  steps = "roof low; wait 1m; roof not low; wait 29m; {press}; wait 70m"
+  expected = """
+    Day 1
+                old                         new
+      00:00:00  off: switches not settled   off: switches not settled
+      00:00:03  starts: underground         starts: underground
+      00:40:03  stops: run limit            stops: run limit
+      01:00:03  off: no fill in progress    starts: underground             #1
+      01:30:00  off: no fill in progress    stops: run limit
+
+    1 disagreement, reduced to 1 history.
+
+    Old off: no fill in progress. New starts: underground.
+      #1 on day 1 at 01:00:03, for 29m57s
           wait 3s
           reset pressed
           wait 1s

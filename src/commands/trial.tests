@@ -122,6 +122,29 @@ test "a stuck empty switch lets both pumps run dry" with scenarios {
   expect_trial(steps, expected)
 }
 
+test "empty sources and then a stuck low switch leave both houses short" with scenarios {
+  steps = "roof holds 100; underground holds 200; borewell holds 100; taps 100; wait 30m; "
+    + "delivery 3000; wait 30m; delivery 0; roof low switch stuck; taps 400; wait 1h"
+  expected = """
+                                    old            new
+    litres at start             100.000        100.000
+    litres underground         1080.000       1080.000
+    litres borewell               0.000          0.000
+    litres wanted              1800.000       1800.000
+    litres served              1180.000       1180.000
+    litres spilled                0.000          0.000
+    litres at end                 0.000          0.000
+    pumping                         40m            40m
+    pumping dry                      0s             0s
+    starts                            1              1
+    faults                            0              0
+    taps short                   36m21s         36m21s
+      day 1                      36m21s         36m21s
+
+    """
+  expect_trial(steps, expected)
+}
+
 test "an airlock and a cut leave each house short for a time of its own" with scenarios {
   steps = "roof holds 20; underground line dry; taps 150; wait 23s; {flicker}; wait 20m; "
     + "underground line primed; {press}; wait 30m"
