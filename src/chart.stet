@@ -1,6 +1,5 @@
 // A day at a glance. A column is marked if the thing happened at any time in its 20 minutes.
-import ./days { day_seconds }
-import ./history { History }
+import ./history { History, day_seconds }
 import ./shadow { Phase }
 import ./timeline { Source }
 

@@ -1,9 +1,9 @@
 // What each day brings a Chennai household, whatever its pump does.
 import random { Rng }
+import ./history { day_seconds }
 import ./inputs { Signal }
 import ./timeline { Source }
 
-pub const day_seconds = 24 * hour
 const hour = 60 * minute
 const minute = 60
 

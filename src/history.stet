@@ -1,6 +1,8 @@
 // A history is all that happens to a controller, from the moment that it's first switched on.
 import ./inputs { Inputs, Signal }
 
+pub const day_seconds = 24 * 60 * 60
+
 // The longest history that the command accepts, whether it's read or simulated.
 pub const max_days = 3660
 

@@ -51,14 +51,16 @@ fn Float.sense(edit self, switch: Signal, tank: Tank, events: [Event], edit rng:
   if events.has(:noisy(switch)) and rng.chance(0.25) { not @is_up } else { @is_up }
 }
 
+// Each float is named for its switch. The full switch closes when its float is up, and the other
+// three when theirs are down.
 pub type House {
   roof: Tank = Tank { capacity: 1_000_000, water: 600_000 },
   underground: Tank = Tank { capacity: 4_000_000, water: 1_200_000 },
   borewell: Tank = Tank { capacity: 700_000, water: 700_000 },
   roof_low: Float = Float { drops_at: 300_000, lifts_at: 350_000, is_up: true },
   roof_full: Float = Float { drops_at: 900_000, lifts_at: 950_000, is_up: false },
-  underground_low: Float = Float { drops_at: 200_000, lifts_at: 300_000, is_up: true },
-  borewell_low: Float = Float { drops_at: 100_000, lifts_at: 300_000, is_up: true },
+  underground_empty: Float = Float { drops_at: 200_000, lifts_at: 300_000, is_up: true },
+  borewell_empty: Float = Float { drops_at: 100_000, lifts_at: 300_000, is_up: true },
 }
 
 pub fn House.new() -> House { House {} }
@@ -67,8 +69,8 @@ pub fn House.without_bounce() -> House {
   var house = House()
   house.roof_low.bounce_seconds = 0
   house.roof_full.bounce_seconds = 0
-  house.underground_low.bounce_seconds = 0
-  house.borewell_low.bounce_seconds = 0
+  house.underground_empty.bounce_seconds = 0
+  house.borewell_empty.bounce_seconds = 0
   house
 }
 
@@ -135,13 +137,13 @@ pub fn House.sense(edit self, events: [Event], edit rng: Rng) -> Inputs {
     contacts: Switches {
       roof_low: not @roof_low.sense(:roof_low, @roof, events, edit rng),
       roof_full: @roof_full.sense(:roof_full, @roof, events, edit rng),
-      underground_empty: not @underground_low.sense(
+      underground_empty: not @underground_empty.sense(
         :underground_empty,
         @underground,
         events,
         edit rng,
       ),
-      borewell_empty: not @borewell_low.sense(:borewell_empty, @borewell, events, edit rng),
+      borewell_empty: not @borewell_empty.sense(:borewell_empty, @borewell, events, edit rng),
     },
     underground_line_dry: @underground.water < underground_pump_rate
       or events.has(:airlock(:underground)),

@@ -1,6 +1,7 @@
 // A house that one controller runs, and the account of how that goes.
 import random { Rng }
-import ./days { Event, day_seconds }
+import ./days { Event }
+import ./history { day_seconds }
 import ./house { Flow, House }
 import ./inputs { Inputs }
 import ./timeline { Source, Status }

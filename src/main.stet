@@ -10,32 +10,32 @@ import ./trial_report
 
 // Shadows an older pump controller with its replacement, and shows where they disagree.
 type Command =
-  | simulate(Simulate)  // give both the same simulated days
-  | replay              // give both a history from standard input
-  | trial(Trial)        // let each run a house of its own, and compare the water
+  | simulate(SimulateOptions)  // give both the same simulated days
+  | replay                     // give both a history from standard input
+  | trial(TrialOptions)        // let each run a house of its own, and compare the water
 
-data Simulate {
+data SimulateOptions {
   days: DayCount = 3,  // how many days to simulate
   seed: Int = 1,       // the same seed gives the same days
 }
 
-data Trial {
+data TrialOptions {
   days: DayCount?,  // how many days to simulate, as for simulate
   seed: Int?,       // the same seed gives the same days as simulate
   diary: Bool,      // read the days from standard input instead
 } where not diary or (days is none and seed is none), "--diary can't be used with --days or --seed"
 
 Command is cli.Cli
-Simulate is cli.Cli
-Trial is cli.Cli
+SimulateOptions is cli.Cli
+TrialOptions is cli.Cli
 
-fn report_trial(options: Trial) -> Text {
+fn report_trial(options: TrialOptions) -> Text {
   if options.diary {
     return trial_report.write(trial.from_diary(diary.parse(io.read_stdin().utf8_lossy())))
   }
 
   // The first line keeps someone who forgot --diary from taking these days for their own.
-  defaults = Simulate {}
+  defaults = SimulateOptions {}
   (days, seed) = (options.days else defaults.days, options.seed else defaults.seed)
   "Simulated days: {days}, seed: {seed}\n" + trial_report.write(trial.simulated(seed, days))
 }

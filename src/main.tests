@@ -15,7 +15,7 @@ pub fn expect_output(command: Str, steps: Str, stdout: Str) {
 // ---- Options
 
 expect cli.parse<Command>("rooftop", ["simulate", "--days", "3660"])
-  == :simulate(Simulate { days: 3660 })
+  == :simulate(SimulateOptions { days: 3660 })
 
 test "a number of days that can't be simulated is refused" with scenarios {
   (command, days) = (each("simulate", "trial"), each("0", "-1", "9223372036854775807"))

@@ -1,7 +1,6 @@
 // Histories as text, with a step on each line, such as "roof low" or "wait 2m30s".
 import time
-import ./days { day_seconds }
-import ./history { History, Seconds, Step, max_days }
+import ./history { History, Seconds, Step, day_seconds, max_days }
 import ./inputs { Inputs, Signal }
 
 // The most that a diary's taps or deliveries can be, in millilitres a second.

@@ -1,6 +1,5 @@
 // Cuts a history down to what a disagreement needs, by replaying smaller ones on new controllers.
-import ./days { day_seconds }
-import ./history { History, Seconds, Span, Step }
+import ./history { History, Seconds, Span, Step, day_seconds }
 import ./inputs { Inputs }
 import ./lookalike
 import ./shadow { Actions, Phase }

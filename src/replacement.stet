@@ -24,7 +24,7 @@ fn play_filtered(spans: [FilteredSpan]) -> List<Stretch> {
         stretches,
       )
 
-      add_second(edit stretches, tick(edit controller, span))
+      add_second(edit stretches, drive(edit controller, span))
     }
   }
 
@@ -68,7 +68,7 @@ pub fn Replacement.tick(edit self, inputs: Inputs) -> Status {
   claim @statuses == old @statuses + [result]
 
   span = @filter_second(inputs)
-  status = tick(edit @controller, span)
+  status = drive(edit @controller, span)
   @spans = proof_only(@spans + [span])
   @statuses = proof_only(@statuses + [status])
   status
@@ -84,7 +84,8 @@ fn Replacement.filter_second(edit self, inputs: Inputs) -> FilteredSpan {
   span
 }
 
-fn tick(edit controller: Controller, span: FilteredSpan) -> Status {
+// Gives the controller a second of this span: a cut, or else its panel. Returns what the pump does.
+fn drive(edit controller: Controller, span: FilteredSpan) -> Status {
   claim controller.seconds
     == old controller.seconds + [seen(span, past.pump(old controller.seconds), result)]
 

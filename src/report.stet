@@ -1,7 +1,6 @@
 // What the command prints: both timelines, day by day, and then the reduced histories.
 import ./chart
-import ./days { day_seconds }
-import ./history { History }
+import ./history { History, day_seconds }
 import ./notation
 import ./reducer
 import ./shadow { Action, Actions, Phase }

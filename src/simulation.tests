@@ -4,7 +4,7 @@ test "previews give the same history as asking the controller every second" {
   seed = each(1, 2)
   var calendar = Calendar(), house = House(), board = Board.new(), expected = History()
   var rng = random.new(seed)
-  for _ in 0..days.day_seconds {
+  for _ in 0..day_seconds {
     calendar.begin_second(edit rng)
     span = Span { inputs: house.sense(calendar.events, edit rng), seconds: 1 }
     expected.add(span)
@@ -15,7 +15,7 @@ test "previews give the same history as asking the controller every second" {
 }
 
 test "more days begin with the same first day, and another seed doesn't" {
-  expect record(7, 2).between(0, days.day_seconds) == record(7, 1)
+  expect record(7, 2).between(0, day_seconds) == record(7, 1)
   expect record(8, 1) != record(7, 1)
 }
 

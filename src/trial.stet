@@ -1,7 +1,8 @@
 // Gives each controller a house of its own, and both houses the same days.
 import random { Rng }
-import ./days { Calendar, Event, day_seconds }
+import ./days { Calendar, Event }
 import ./diary { Diary }
+import ./history { day_seconds }
 import ./house { House }
 import ./household { Household, Tally }
 import ./incumbent { Incumbent }
