@@ -3,7 +3,21 @@ import ./days { Event, level_switches }
 import ./history { Seconds }
 import ./house { House, TankName }
 import ./inputs { Signal }
-import ./notation { BadLine, Problem, Timing, max_rate }
+import ./notation
+import ./reader { BadLine, Timing }
+
+// The most that the taps or a delivery can be, in millilitres a second.
+const max_rate = 10_000
+
+table Problem   | message: LogLine {
+  unknown_entry | "expected a diary's line, such as \"taps 150\", \"power off\" or \"wait 5m\""
+  sets_switch   | "a diary can't set a switch, since the water in each house moves its floats"
+  bad_rate      | "a rate is a whole number of millilitres a second, from 0 to {max_rate}"
+  bad_level     | "a tank holds a whole number of litres, from 0 to its capacity"
+  late_level    | "what a tank holds can only be given before the first wait"
+}
+
+fn Problem.on_line(self, number: Int) -> BadLine { BadLine { number, message: @message } }
 
 // A time during which the same things go on.
 pub data Entry { events: List<Event>, seconds: Seconds }
@@ -19,10 +33,10 @@ pub fn parse(text: Str) -> Diary {
   var house = House.without_bounce(), values = Map<Setting, Int>(), entries = List<Entry>()
   var timing = Timing<Setting>()
   for index, written in text.lines() {
-    words = notation.words_of(written)
+    words = reader.words_of(written)
     if words.is_empty() { continue }
     number = index + 1
-    line = parse_line(words, house) catch problem { fail BadLine { number, problem } }
+    line = parse_line(words, number, house) catch Problem(problem) { fail problem.on_line(number) }
     match line {
       :wait(seconds) => {
         timing.wait(number, seconds)
@@ -30,7 +44,7 @@ pub fn parse(text: Str) -> Diary {
         entries.push(Entry { events, seconds })
       }
       :set(:water(tank), water) => {
-        if not entries.is_empty() { fail BadLine { number, problem: :late_level } }
+        if not entries.is_empty() { fail Problem.late_level.on_line(number) }
         timing.set(number, :water(tank), is_change: house.water(tank) != water)
         house.set_water(tank, water)
       }
@@ -55,7 +69,7 @@ fn event_for(setting: Setting, value: Int) -> Event? {
   }
 }
 
-fn parse_line(words: Str, house: House) -> Line {
+fn parse_line(words: Str, number: Int, house: House) -> Line {
   if words.strip_prefix("taps ") is some(rate) { return :set(:taps, parse_rate(rate)) }
   if words.strip_prefix("delivery ") is some(rate) { return :set(:delivery, parse_rate(rate)) }
 
@@ -72,7 +86,7 @@ fn parse_line(words: Str, house: House) -> Line {
     return turn(:stuck(switch), state == "stuck")
   }
 
-  step = notation.parse_step(words) catch :unknown_step { fail Problem.unknown_entry }
+  step = notation.parse_step(words, number) else fail Problem.unknown_entry
   match step {
     :wait(seconds) => :wait(seconds)
     :set(signal, is_on) => turn(cause(signal) else fail Problem.sets_switch, is_on)

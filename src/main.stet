@@ -3,6 +3,7 @@ import io
 import ./diary
 import ./history { max_days }
 import ./notation
+import ./reader
 import ./report
 import ./simulation { DayCount }
 import ./trial
@@ -58,7 +59,7 @@ fn main() -> u8 {
   command = cli.read<Command>("rooftop") catch e { return report_usage(e) }
   text = report_for(command) catch e {
     return match e {
-      notation.BadLine(line) => io.report(1, "rooftop: line {line.number}: {line.problem.message}")
+      reader.BadLine(line) => io.report(1, "rooftop: line {line.number}: {line.message}")
       io.Error(reason) => io.report(2, "rooftop: {reason}")
     }
   }

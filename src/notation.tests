@@ -1,4 +1,10 @@
 import ./inputs { Inputs }
+import ./reader { TimeProblem }
+
+pub fn mistake(text: Str) -> BadLine? {
+  _ = parse(text) catch bad { return bad }
+  none
+}
 
 expect parse("").spans.is_empty()
 
@@ -8,17 +14,14 @@ expect parse("  roof low  # bath time\n\nwait 2m30s\r\n").steps()
 expect lines(parse("power off\nwait 90s\npower on\nwait 60m"))
   == ["power off", "wait 1m30s", "power on", "wait 1h"]
 
-expect parse("wait 1s\n\nroof damp") fails BadLine { number: 3, problem: :unknown_step }
-expect parse("wait 1s\nroof low\n\n") fails BadLine { number: 2, problem: :no_time }
+expect mistake("wait 1s\n\nroof damp") == BadLine { number: 3, message: unknown_step }
+expect mistake("wait 1s\nroof low\n\n") == TimeProblem.no_time.on_line(2)
 
-expect parse("reset pressed\nroof low\nreset released\nwait 1s") fails BadLine {
-  number: 1,
-  problem: :no_time,
-}
+expect mistake("reset pressed\nroof low\nreset released\nwait 1s") == TimeProblem.no_time.on_line(1)
 
 test "a wait is a positive, whole number of seconds" {
   length = each("0s", "-5s", "1.5s", "200ms", "5", "soon")
-  expect parse("wait {length}") fails BadLine { number: 1, problem: :bad_wait }
+  expect mistake("wait {length}") == TimeProblem.bad_wait.on_line(1)
 }
 
 test "a wait over the limit is too long, however many digits it has" {
@@ -31,22 +34,22 @@ test "a wait over the limit is too long, however many digits it has" {
     "2562047788015215h31m",
     "99999999999999999999h",
   )
-  expect parse("wait {length}") fails BadLine { number: 1, problem: :too_long }
+  expect mistake("wait {length}") == TimeProblem.too_long.on_line(1)
 }
 
 test "a written wait that a Duration can't hold is refused as too long" {
   seconds = each(1_870_269_547 + 268 * 4_294_967_295, 3_600_000_000_000, Int.max_value())
   written = History.from_steps([:set(:power_cut, true), :wait(seconds)])
-  expect parse(lines(written).join("\n")) fails BadLine { number: 2, problem: :too_long }
+  expect mistake(lines(written).join("\n")) == TimeProblem.too_long.on_line(2)
 }
 
 test "a long wait has to be well formed" {
   length = each("1000000000h-5s", "1000000h1.5s", "-1000000000h", "99999999999999999999")
-  expect parse("wait {length}") fails BadLine { number: 1, problem: :bad_wait }
+  expect mistake("wait {length}") == TimeProblem.bad_wait.on_line(1)
 }
 
 expect parse("wait 3660d").seconds() == 3660 * 86_400
-expect parse("wait 2562047788015215h\nwait 1h") fails BadLine { number: 1, problem: :too_long }
+expect mistake("wait 2562047788015215h\nwait 1h") == TimeProblem.too_long.on_line(1)
 
 test "a history reads back as it was written" (changes: List<(Signal, Bool, u32)>) {
   var steps = List<Step>()
@@ -59,7 +62,7 @@ test "a history reads back as it was written" (changes: List<(Signal, Bool, u32)
   if written.seconds() <= 3660 * 86_400 {
     expect parse(lines(written).join("\n")) == written
   } else {
-    expect parse(lines(written).join("\n")) fails BadLine { problem: :too_long, .. }
+    expect mistake(lines(written).join("\n"))?.message == TimeProblem.too_long.message
     allowed = written.between(0, 3660 * 86_400)
     expect parse(lines(allowed).join("\n")) == allowed
   }
@@ -115,7 +118,7 @@ test "a history is refused at the first line that takes it over 3660 days" (leng
     }
 
     if first_over is some(line) {
-      expect parse(text) fails BadLine { number: line, problem: :too_long }
+      expect mistake(text) == TimeProblem.too_long.on_line(line)
     } else {
       expect parse(text).seconds() == 3660 * 86_400 - left
     }

@@ -5,7 +5,7 @@ import ./helpers { Pause }
 import ./history { Span }
 import ./household { Tally }
 import ./inputs { Inputs, Switches }
-import ./notation { BadLine }
+import ./reader { TimeProblem }
 import ./replacement { Replacement }
 import ./timeline { Source, Status }
 import ./trial { Outcome }
@@ -159,7 +159,7 @@ fn expect_as_modeled(days: Days) {
 test "a diary's trial agrees with a plain house for each controller" (days: Days) {
   set_time_limit(5m)
   if days.spells.is_empty() {
-    expect diary.parse(days.written()) fails BadLine { number: 3, problem: :no_time }
+    expect diary.mistake(days.written()) == TimeProblem.no_time.on_line(3)
   } else {
     expect_as_modeled(days)
   }
