@@ -24,13 +24,30 @@ pub data Entry { events: List<Event>, seconds: Seconds }
 
 pub data Diary { house: House, entries: List<Entry> }
 
-// What a line can set: a rate, a tank's millilitres, or 1 while an event goes on and 0 otherwise.
+// Rates are in millilitres a second, and a tank's water is in millilitres.
+type Line =
+  | wait(Seconds)
+  | taps(rate: Size)
+  | delivery(rate: Size)
+  | holds(TankName, water: Int)
+  | turn(Event, is_on: Bool)
+
+// What a line sets. Each of these may change only once between waits.
 type Setting = taps | delivery | water(TankName) | event(Event)
 
-type Line = set(Setting, Int) | wait(Seconds)
+// What the lines so far have left going on.
+data Ongoing { taps: Size = 0, delivery: Size = 0, others: Set<Event> = Set() }
+
+fn Ongoing.events(self) -> List<Event> {
+  var events = List<Event>()
+  if @taps > 0 { events.push(:tap(@taps)) }
+  if @delivery > 0 { events.push(:delivery(@delivery)) }
+  for event in @others { events.push(event) }
+  events
+}
 
 pub fn parse(text: Str) -> Diary {
-  var house = House.without_bounce(), values = Map<Setting, Int>(), entries = List<Entry>()
+  var house = House.without_bounce(), ongoing = Ongoing {}, entries = List<Entry>()
   var timing = Timing<Setting>()
   for index, written in text.lines() {
     words = reader.words_of(written)
@@ -40,17 +57,24 @@ pub fn parse(text: Str) -> Diary {
     match line {
       :wait(seconds) => {
         timing.wait(number, seconds)
-        events = values.filter_map((setting, value) => event_for(setting, value))
-        entries.push(Entry { events, seconds })
+        entries.push(Entry { events: ongoing.events(), seconds })
       }
-      :set(:water(tank), water) => {
+      :taps(rate) => {
+        timing.set(number, :taps, is_change: ongoing.taps != rate)
+        ongoing.taps = rate
+      }
+      :delivery(rate) => {
+        timing.set(number, :delivery, is_change: ongoing.delivery != rate)
+        ongoing.delivery = rate
+      }
+      :holds(tank, water) => {
         if not entries.is_empty() { fail Problem.late_level.on_line(number) }
         timing.set(number, :water(tank), is_change: house.water(tank) != water)
         house.set_water(tank, water)
       }
-      :set(setting, value) => {
-        timing.set(number, setting, is_change: (values.get(setting) else 0) != value)
-        values[setting] = value
+      :turn(event, is_on) => {
+        timing.set(number, :event(event), is_change: ongoing.others.has(event) != is_on)
+        if is_on { _ = ongoing.others.add(event) } else { _ = ongoing.others.swap_remove(event) }
       }
     }
   }
@@ -59,46 +83,32 @@ pub fn parse(text: Str) -> Diary {
   Diary { house, entries }
 }
 
-fn event_for(setting: Setting, value: Int) -> Event? {
-  if value == 0 { return none }
-  match setting {
-    :taps => :tap(value)
-    :delivery => :delivery(value)
-    :event(event) => event
-    :water(_) => none
-  }
-}
-
 fn parse_line(words: Str, number: Int, house: House) -> Line {
-  if words.strip_prefix("taps ") is some(rate) { return :set(:taps, parse_rate(rate)) }
-  if words.strip_prefix("delivery ") is some(rate) { return :set(:delivery, parse_rate(rate)) }
+  if words.strip_prefix("taps ") is some(rate) { return :taps(parse_rate(rate)) }
+  if words.strip_prefix("delivery ") is some(rate) { return :delivery(parse_rate(rate)) }
 
   if words.cut_text(" holds ") is (name, some(amount)) {
     tank = TankName.from_name(name) else fail Problem.unknown_entry
     litres =
       amount.trim().parse_digits_max(10, house.capacity(tank) / 1000) else fail Problem.bad_level
-    return :set(:water(tank), litres * 1000)
+    return :holds(tank, litres * 1000)
   }
 
   if words.cut_text(" switch ") is (name, some(state)) and state is "stuck" | "free" {
     switch =
       level_switches.first_where(each => each.when_set == name) else fail Problem.unknown_entry
-    return turn(:stuck(switch), state == "stuck")
+    return :turn(:stuck(switch), state == "stuck")
   }
 
   step = notation.parse_step(words, number) else fail Problem.unknown_entry
   match step {
     :wait(seconds) => :wait(seconds)
-    :set(signal, is_on) => turn(cause(signal) else fail Problem.sets_switch, is_on)
+    :set(signal, is_on) => :turn(cause(signal) else fail Problem.sets_switch, is_on)
   }
 }
 
-fn parse_rate(text: Str) -> Int {
+fn parse_rate(text: Str) -> Size {
   text.trim().parse_digits_max(10, max_rate) else fail Problem.bad_rate
-}
-
-fn turn(event: Event, is_on: Bool) -> Line {
-  :set(:event(event), if is_on { 1 } else { 0 })
 }
 
 // What a history's line means in a diary. Only the water moves a level switch.

@@ -15,8 +15,8 @@ test "a rate or an event lasts until a line changes it" {
     diary_of("taps 150 # a bath; wait 1m; power off; delivery 10000; wait 2s; taps 0; wait 1d")
   expect parsed.entries == [
     Entry { events: [:tap(150)], seconds: 60 },
-    Entry { events: [:tap(150), :power_cut, :delivery(10_000)], seconds: 2 },
-    Entry { events: [:power_cut, :delivery(10_000)], seconds: 86_400 },
+    Entry { events: [:tap(150), :delivery(10_000), :power_cut], seconds: 2 },
+    Entry { events: [:delivery(10_000), :power_cut], seconds: 86_400 },
   ]
 }
 
