@@ -31,7 +31,7 @@ data Saved {
   faults: BySource<Bool> = no_faults,
   dry_seconds: BySource<Int> = BySource { underground: 0, borewell: 0 },  // since flow or a fault
   is_filling: Bool = false,  // a low roof or a press called for water, and that isn't over yet
-  fill_seconds: Int = 0,  // how much of the latest fill's limit is used, from both sources
+  fill_seconds_left: Int = max_fill_seconds,  // the pumping that the latest fill still allows
   owed_to_press: Int = 0,  // the pumping that the latest press has yet to get
   rest_owed: Int = 0,  // before the next run. It's charged as the pump runs, and not when it stops.
   was_reset_down: Bool = false,  // in the last second with power, so a cut doesn't make a new press
@@ -58,7 +58,7 @@ pub type Controller {
   claim @memory.saved.dry_seconds.borewell == past.dry_seconds(@seconds, :borewell)
   claim @memory.saved.rest_owed == max(past.required_rest(@seconds) - past.rest_taken(@seconds), 0)
   claim @memory.saved.is_filling == past.is_filling(@seconds)
-  claim @memory.saved.fill_seconds == past.fill_time_used(@seconds)
+  claim @memory.saved.fill_seconds_left == 2400 - past.fill_time_used(@seconds)
   claim @memory.saved.owed_to_press == past.owed_to_press(@seconds)
   claim @memory.saved.was_reset_down == past.is_reset_down(@seconds)
   claim @memory.reached_limit
@@ -223,44 +223,60 @@ pub fn Controller.tick(edit self, panel: Panel) -> Status {
   // The reason that it gives for being off is true.
   claim if result is :off(reason) { past.bears_out(@seconds, reason) }
 
-  @memory.observe(panel)
+  // The button comes first, so that a press doesn't clear a fault that's raised in the same second.
+  is_new_press = @memory.saved.read_button(panel.reset_pressed)
+  if @memory.source is some(source) { @memory.saved.check_flow(source, panel.has_flow) }
+  @memory.saved.update_fill(panel.readings, is_new_press)
   status = @memory.decide(panel.readings)
   @memory.count_second(status.source())
   @seconds = proof_only(@seconds + [:powered(panel, status.source())])
   status
 }
 
-fn Memory.observe(edit self, panel: Panel) {
-  is_press = panel.reset_pressed and not @saved.was_reset_down
-  @saved.was_reset_down = panel.reset_pressed
+// Returns whether there's a new press, which clears both faults and is owed 40 minutes of pumping.
+fn Saved.read_button(edit self, is_down: Bool) -> Bool {
+  is_press = is_down and not @was_reset_down
+  @was_reset_down = is_down
   if is_press {
-    @saved.faults = no_faults
-    @saved.owed_to_press = max_fill_seconds
+    @faults = no_faults
+    @owed_to_press = max_fill_seconds
   }
 
-  if @source is some(source) {
-    edit dry_seconds = @saved.dry_seconds.of(source)
-    dry_seconds = if panel.has_flow { 0 } else { dry_seconds + 1 }
-    if dry_seconds >= max_dry_seconds {
-      dry_seconds = 0
-      @saved.faults.of(source) = true
-    }
+  is_press
+}
+
+// Takes the source that was pumped in the last second, since flow is only seen a second later.
+fn Saved.check_flow(edit self, source: Source, has_flow: Bool) {
+  edit dry_seconds = @dry_seconds.of(source)
+  dry_seconds = if has_flow { 0 } else { dry_seconds + 1 }
+  if dry_seconds >= max_dry_seconds {
+    dry_seconds = 0
+    @faults.of(source) = true
+  }
+}
+
+// Ends a fill at a full roof, or begins one if water is called for.
+fn Saved.update_fill(edit self, readings: Switches?, is_press: Bool) {
+  if readings?.roof_full == true {
+    @is_filling = false
+    @owed_to_press = 0
+    return
   }
 
-  // A fill in progress keeps its count, or presses could keep the pump running without a rest.
-  if panel.readings?.roof_full == true {
-    @saved.is_filling = false
-    @saved.owed_to_press = 0
-  } else if not @saved.is_filling {
-    if is_press or panel.readings?.roof_low == true {
-      @saved.is_filling = true
-      @saved.fill_seconds = 0
-    } else if @saved.owed_to_press > 0 and panel.readings is not none {
-      // This waits for readings, since a low roof would get a fresh 40 minutes.
-      @saved.is_filling = true
-      @saved.fill_seconds = max_fill_seconds - @saved.owed_to_press
-    }
+  // A fill in progress gets no more time, or presses could keep the pump running without a rest.
+  if @is_filling { return }
+
+  if is_press or readings?.roof_low == true {
+    @begin_fill(max_fill_seconds)
+  } else if @owed_to_press > 0 and readings is not none {
+    // This finishes a late press. It waits for readings, since a low roof would get a whole fill.
+    @begin_fill(@owed_to_press)
   }
+}
+
+fn Saved.begin_fill(edit self, seconds: Int) {
+  @is_filling = true
+  @fill_seconds_left = seconds
 }
 
 fn Memory.decide(self, filtered: Switches?) -> Status {
@@ -302,12 +318,12 @@ fn Memory.count_second(edit self, source: Source?) {
   @source = source
   if source is not none {
     @run_seconds += 1
-    @saved.fill_seconds += 1
+    @saved.fill_seconds_left -= 1
     if @saved.owed_to_press > 0 { @saved.owed_to_press -= 1 }
     @saved.rest_owed = max(@run_seconds.ceil_div(2), min_rest_seconds)
 
     // After so long the full switch may be stuck, so don't go on without a new call for water.
-    @reached_limit = @saved.fill_seconds >= max_fill_seconds
+    @reached_limit = @saved.fill_seconds_left <= 0
     if @reached_limit { @saved.is_filling = false }
   } else {
     @run_seconds = 0
