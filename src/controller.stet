@@ -1,4 +1,6 @@
 // The replacement controller. It takes readings from the old filter, and decides once a second.
+// A claim's comment begins with the name of its rule in NOTES.md. Controller's own claims are about
+// all of its seconds so far, and those on its methods are about one more.
 import ./inputs { Switches }
 import ./past { Second }
 import ./timeline { Source, Status }
@@ -54,65 +56,63 @@ pub type Controller {
   // The memory agrees with what really happened, whatever cuts there have been.
   claim @memory.source == past.pump(@seconds)
   claim @memory.run_seconds == past.current_run(@seconds)
-  claim @memory.saved.dry_seconds.underground == past.dry_seconds(@seconds, :underground)
-  claim @memory.saved.dry_seconds.borewell == past.dry_seconds(@seconds, :borewell)
-  claim @memory.saved.rest_owed == max(past.required_rest(@seconds) - past.rest_taken(@seconds), 0)
-  claim @memory.saved.is_filling == past.is_filling(@seconds)
-  claim @memory.saved.fill_seconds_left == 2400 - past.fill_time_used(@seconds)
-  claim @memory.saved.owed_to_press == past.owed_to_press(@seconds)
-  claim @memory.saved.was_reset_down == past.is_reset_down(@seconds)
   claim @memory.reached_limit
     == (past.pump(@seconds) is not none and past.fill_time_used(@seconds) == 2400)
   claim @memory.mains_wait_left == max(past.unsteady_seconds_left(@seconds), 0)
-
-  // A source has a fault from its 30th dry second until the next press, and at no other time.
   claim @memory.saved.faults.underground == past.has_fault(@seconds, :underground)
   claim @memory.saved.faults.borewell == past.has_fault(@seconds, :borewell)
+  claim @memory.saved.dry_seconds.underground == past.dry_seconds(@seconds, :underground)
+  claim @memory.saved.dry_seconds.borewell == past.dry_seconds(@seconds, :borewell)
+  claim @memory.saved.is_filling == past.is_filling(@seconds)
+  claim @memory.saved.fill_seconds_left == 2400 - past.fill_time_used(@seconds)
+  claim @memory.saved.owed_to_press == past.owed_to_press(@seconds)
+  claim @memory.saved.rest_owed == max(past.required_rest(@seconds) - past.rest_taken(@seconds), 0)
+  claim @memory.saved.was_reset_down == past.is_reset_down(@seconds)
 
   // In every second so far, the pump has done just what the rules called for.
   claim past.keeps_rules(@seconds)
 
-  // The source that's being pumped has no fault.
+  // Faults: the source that's being pumped has none.
   claim if past.pump(@seconds) is some(source) { not past.has_fault(@seconds, source) }
 
-  // The pump only runs during a fill, which its 2,400th pumped second ends.
+  // Faults: no source grinds on past its 30th dry second, even if reset is held down.
+  claim every source: Source { past.dry_seconds(@seconds, source) < 30 }
+
+  // Faults: between presses, a line is never seen to run dry for more than 30 seconds, however
+  // they're split up, and even if the button is jammed down.
+  claim every source: Source {
+    past.dry_unattended(@seconds, source)
+      <= if past.has_fault(@seconds, source) { 30 } else { past.dry_seconds(@seconds, source) }
+  }
+
+  // Fills: the pump only runs during one, which its 2,400th pumped second ends.
   claim if past.pump(@seconds) is not none and past.fill_time_used(@seconds) < 2400 {
     past.is_filling(@seconds)
   }
 
-  // No run lasts more than 40 minutes, and nor do all of a fill's runs together.
+  // Fills: no run lasts more than 40 minutes, and nor do all of a fill's runs together.
   claim past.current_run(@seconds) <= past.fill_time_used(@seconds) <= 2400
 
-  // So even if it never reads full, the roof gets 40 minutes of water at most after it last read
-  // low or reset was last pressed.
+  // Fills: so even if it never reads full, the roof gets 40 minutes of water at most after it last
+  // read low or reset was last pressed.
   claim past.pumped_since_call(@seconds) <= past.fill_time_used(@seconds)
 
-  // A button that's held or jammed gets no more than that either, however many cuts there are.
+  // Presses: a held or jammed button gets 40 minutes at most, however many cuts there are.
   claim past.pumped_while_held(@seconds)
     <= if past.is_reset_down(@seconds) { past.fill_time_used(@seconds) } else { 0 }
 
-  // What a press is still owed can't take the pump past either of those limits.
+  // Presses: what one is still owed can't take the pump past either of those last two limits.
   claim if past.owed_to_press(@seconds) > 0 {
     max(past.pumped_since_call(@seconds), past.pumped_while_held(@seconds))
       <= 2400 - past.owed_to_press(@seconds)
   }
 
-  // A press is never forgotten, however long the pump has to wait. It only goes without a fill
+  // Presses: one is never forgotten, however long the pump has to wait. It only goes without a fill
   // between a run limit and the next settled switches.
   claim if past.owed_to_press(@seconds) > 0 {
     past.is_filling(@seconds)
       or (past.fill_time_used(@seconds) == 2400
         and (past.pump(@seconds) is not none or past.readings(@seconds) is none))
-  }
-
-  // No source grinds on past its 30th dry second, even if reset is held down.
-  claim every source: Source { past.dry_seconds(@seconds, source) < 30 }
-
-  // Between presses, a line is never seen to run dry for more than 30 seconds, however they're
-  // split up, and even if the button is jammed down.
-  claim every source: Source {
-    past.dry_unattended(@seconds, source)
-      <= if past.has_fault(@seconds, source) { 30 } else { past.dry_seconds(@seconds, source) }
   }
 
 pub fn Controller.new() -> Controller { Controller {} }
@@ -128,17 +128,17 @@ pub fn Controller.source(self) -> Source? {
 pub fn Controller.cut_power(edit self) {
   claim @seconds == old @seconds + [:unpowered]
 
-  // A cut stops the pump. It never clears a fault or shortens a rest, and a fill isn't forgotten.
+  // Cuts: one stops the pump, and never clears a fault, shortens a rest or forgets a fill.
   claim @memory.source is none and @memory.saved == old @memory.saved
 
-  // Nor is a press.
-  claim past.owed_to_press(@seconds) == past.owed_to_press(old @seconds)
-
-  // It gives back none of a fill's pumping time, and no dry second that was counted.
+  // Cuts: one gives back none of a fill's pumping time, and no dry second that was counted.
   claim past.fill_time_used(@seconds) == past.fill_time_used(old @seconds)
   claim every source: Source {
     past.dry_seconds(@seconds, source) == past.dry_seconds(old @seconds, source)
   }
+
+  // Presses: a cut takes nothing from what one is owed.
+  claim past.owed_to_press(@seconds) == past.owed_to_press(old @seconds)
 
   @memory = Memory { saved: @memory.saved, mains_wait_left: mains_wait_seconds }
   @seconds = proof_only(@seconds + [:unpowered])
@@ -148,69 +148,39 @@ pub fn Controller.cut_power(edit self) {
 pub fn Controller.tick(edit self, panel: Panel) -> Status {
   claim @seconds == old @seconds + [:powered(panel, result.source())]
 
-  // It never runs blind, into a full roof, or from a source that's empty or has a fault.
+  spec is_press = panel.reset_pressed and not past.is_reset_down(old @seconds)
+  spec is_owed = past.owed_to_press(old @seconds) > 0 and panel.readings is not none
+  spec is_wanted =
+    past.needs_water(past.is_filling(old @seconds) or is_press or is_owed, panel.readings)
+  spec may_start = past.may_start(old @seconds)
+
+  // Safety: it never runs blind, into a full roof, or from a source that's empty or has a fault.
   claim if result is :running(source) {
     panel.readings is some(readings) and not readings.roof_full and past.can_use(@seconds, source)
   }
 
-  // The borewell is only used while the underground tank can't be.
+  // Sources: the borewell is only used while the underground tank can't be.
   claim if result is :running(:borewell) { not past.can_use(@seconds, :underground) }
 
-  // It never starts before its whole rest is over, or while the power is unsteady.
-  claim if result is :running(source) {
-    past.pump(old @seconds) == source or past.may_start(old @seconds)
-  }
+  // Cuts: it never starts before its whole rest is over, or while the power is unsteady.
+  claim if result is :running(source) { past.pump(old @seconds) == source or may_start }
 
-  // Only a new press clears a fault.
-  spec is_press = panel.reset_pressed and not past.is_reset_down(old @seconds)
+  // Faults: only a new press clears one.
   claim every source: Source {
     if past.has_fault(old @seconds, source) and not is_press { past.has_fault(@seconds, source) }
   }
 
-  // A source only gets a fault, or has one after a press, by being pumped with no flow.
+  // Faults: a source only gets one, or has one after a press, by being pumped with no flow.
   claim every source: Source {
     if past.has_fault(@seconds, source) and (is_press or not past.has_fault(old @seconds, source)) {
       past.pump(old @seconds) == source and not panel.has_flow
     }
   }
 
-  // The house isn't left without water: a rested pump with a source starts if the roof is low.
-  claim if panel.readings is some(readings)
-      and readings.roof_low
-      and not readings.roof_full
-      and (past.can_use(@seconds, :underground) or past.can_use(@seconds, :borewell))
-      and past.may_start(old @seconds) {
-    result is :running(_)
-  }
+  // Supply: if it can, it starts for a low roof, for a press, or for a fill that was broken off.
+  claim if is_wanted and may_start and past.has_usable_source(@seconds) { result is :running(_) }
 
-  // Low roof or not, it also starts for a press, and goes on with a fill that was broken off.
-  spec is_owed = past.owed_to_press(old @seconds) > 0 and panel.readings is not none
-  spec is_wanted =
-    past.needs_water(past.is_filling(old @seconds) or is_press or is_owed, panel.readings)
-  claim if is_wanted
-      and (past.can_use(@seconds, :underground) or past.can_use(@seconds, :borewell))
-      and past.may_start(old @seconds) {
-    result is :running(_)
-  }
-
-  // Every press gets a full roof or 40 minutes of pumping. Until then, the pump is only off while
-  // there's no usable source, or it may not start.
-  claim if past.owed_to_press(@seconds) > 0 and result is :off(_) {
-    not (past.can_use(@seconds, :underground) or past.can_use(@seconds, :borewell))
-      or not past.may_start(old @seconds)
-  }
-
-  // A press with no fill in progress gets the whole 40 minutes. One during a fill gives none back.
-  spec pumped_now = if result is :running(_) { 1 } else { 0 }
-  claim if is_press and is_wanted {
-    past.fill_time_used(@seconds) - pumped_now
-      == if past.is_filling(old @seconds) { past.fill_time_used(old @seconds) } else { 0 }
-  }
-
-  // With no fill in progress, the pump stays off.
-  claim if not is_wanted { result is :off(_) }
-
-  // It doesn't give up early: a run goes on until the roof is full, unless a rule above stops it.
+  // Supply: a run goes on until the roof is full, unless another rule stops it.
   claim if past.pump(old @seconds) is some(source)
       and panel.readings is some(readings)
       and not readings.roof_full
@@ -218,6 +188,21 @@ pub fn Controller.tick(edit self, panel: Panel) -> Status {
       and (source == :underground or not past.can_use(@seconds, :underground))
       and past.fill_time_used(old @seconds) < 2400 {
     result == :running(source)
+  }
+
+  // Fills: with none in progress, the pump stays off.
+  claim if not is_wanted { result is :off(_) }
+
+  // Fills: one that a press begins has the whole 40 minutes. A press during one gives none back.
+  spec pumped_now = if result is :running(_) { 1 } else { 0 }
+  claim if is_press and is_wanted {
+    past.fill_time_used(@seconds) - pumped_now
+      == if past.is_filling(old @seconds) { past.fill_time_used(old @seconds) } else { 0 }
+  }
+
+  // Presses: until one has had a full roof or its 40 minutes, the pump runs whenever it can.
+  claim if past.owed_to_press(@seconds) > 0 and result is :off(_) {
+    not (may_start and past.has_usable_source(@seconds))
   }
 
   // The reason that it gives for being off is true.

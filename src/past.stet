@@ -98,6 +98,10 @@ pub spec fn can_use(seconds: [Second], source: Source) -> Bool {
   }
 }
 
+pub spec fn has_usable_source(seconds: [Second]) -> Bool {
+  can_use(seconds, :underground) or can_use(seconds, :borewell)
+}
+
 // Whether the reset button was down in the latest second that had power.
 pub spec fn is_reset_down(seconds: [Second]) -> Bool {
   last = seconds.last() else return false
@@ -183,7 +187,7 @@ pub spec fn bears_out(seconds: [Second], reason: Reason) -> Bool {
     :no_power | :unsettled => false
     :roof_full => switches.roof_full
     :idle => not is_filling(seconds)
-    :no_source => not can_use(seconds, :underground) and not can_use(seconds, :borewell)
+    :no_source => not has_usable_source(seconds)
     :resting => rest_taken(earlier) < required_rest(earlier)
     :mains_wait => unsteady_seconds_left(earlier) > 0
     :source_empty => (pump(earlier) == :underground and switches.underground_empty)
