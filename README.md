@@ -212,8 +212,9 @@ believes a stuck switch, so the roof can still overflow or run empty.
 - During a fill, the pump runs whenever the rules above allow it.
 - After a press, the pump runs whenever the rules above allow it, until the roof reads full or it
   has run for 40 minutes since that press.
-- While the button is held and the roof doesn't read low, the pump runs for 40 minutes at most,
-  however many cuts there are.
+- One press begins one fill at most, and for a late press that's the fill that finishes it. While
+  the button is held and the roof doesn't read low, the pump runs for 40 minutes at most, however
+  many cuts there are.
 
 These are proved of every trial:
 - Each roof's water adds up, to the millilitre: the start plus all that's lifted equals what's
@@ -238,7 +239,6 @@ program runs.
 - All of the C code: the old controller, the filter, and the wiring in src/firmware.c, through which
   the replacement's readings, cuts, dry lines and resets all pass.
 - Which reason the replacement gives when several are true, and that the report shows that one.
-- That one press begins one fill at most.
 - That the report puts each controller in its own column.
 - That the report marks and lists every disagreement once, with its time and length. The test finds
   them for itself, by comparing the two pumps second by second.

@@ -97,11 +97,19 @@ pub type Controller {
   // read low or reset was last pressed.
   claim past.pumped_since_call(@seconds) <= past.fill_time_used(@seconds)
 
+  // Presses: each begins one fill at most. For a late press, that's the fill that finishes it.
+  claim past.fills_for_press(@seconds) <= 1
+
+  // Presses: that fill has time for all that the press is owed, so it never needs another.
+  claim if past.fills_for_press(@seconds) == 1 {
+    past.owed_to_press(@seconds) <= 2400 - past.fill_time_used(@seconds)
+  }
+
   // Presses: a held or jammed button gets 40 minutes at most, however many cuts there are.
   claim past.pumped_while_held(@seconds)
     <= if past.is_reset_down(@seconds) { past.fill_time_used(@seconds) } else { 0 }
 
-  // Presses: what one is still owed can't take the pump past either of those last two limits.
+  // Presses: what one is still owed can't take the pump past that limit, or the one on fills.
   claim if past.owed_to_press(@seconds) > 0 {
     max(past.pumped_since_call(@seconds), past.pumped_while_held(@seconds))
       <= 2400 - past.owed_to_press(@seconds)

@@ -144,6 +144,24 @@ pub spec fn fill_time_used(seconds: [Second]) -> Int {
   if pump(seconds) is none { so_far } else { so_far + 1 }
 }
 
+// Whether a fill began in the latest second, for any reason. One may end in that same second.
+spec fn fill_began(seconds: [Second]) -> Bool {
+  seconds.size > 0
+    and not is_filling(seconds[..seconds.size - 1])
+    and (is_filling(seconds) or pump(seconds) is not none)
+}
+
+// How many fills have begun since the latest press, counting its own second. The only ones that are
+// left out began with the roof reading low, while no press was calling for water.
+pub spec fn fills_for_press(seconds: [Second]) -> Int {
+  claim result >= 0
+
+  if seconds.size == 0 { return 0 }
+  so_far = if is_press(seconds) { 0 } else { fills_for_press(seconds[..seconds.size - 1]) }
+  is_for_roof_alone = readings(seconds)?.roof_low == true and not press_calls(seconds)
+  if fill_began(seconds) and not is_for_roof_alone { so_far + 1 } else { so_far }
+}
+
 // How long the pump has run since the last low reading or press. This knows nothing of fills.
 pub spec fn pumped_since_call(seconds: [Second]) -> Int {
   if seconds.size == 0 or readings(seconds)?.roof_low == true or is_press(seconds) { return 0 }
