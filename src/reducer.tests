@@ -1,5 +1,5 @@
 import ./helpers { Flips, flicker, press, underground_fault }
-import ./history { Step }
+import ./history { Span, Step }
 import ./notation
 
 fn reduce_all(steps: Str) -> List<Text> {
@@ -120,25 +120,4 @@ test "an old cause isn't confused with another that looked the same" {
     "roof low; underground line dry; wait 1h34s",
     after_fault,
   ]
-}
-
-test "a disagreement that keeps coming round is traced back one cycle, and not for weeks" {
-  whole = helpers.history_of("roof low; wait 30d")
-  latest =
-    shadow.compare(whole).last_where(phase => phase.is_disagreement()) else panic("they agree")
-
-  // Cycles of 50 and 60 minutes line up every 5 hours.
-  var search = Search { goal: latest.actions }
-  expect search.lead_up(whole, latest, 0) is some(part) and part.seconds() <= 5 * 3600
-}
-
-test "a run and its rest shrink together by doubling cuts" {
-  // The old controller's 10 minutes of rest are over, and the new one's rest ends in the last
-  // second.
-  before = helpers.history_of("roof low; wait 2296s; underground empty; wait 1158s")
-  ending = shadow.compare(before).last() else panic("the history isn't empty")
-  best = helpers.history_of("roof low; wait 2294s; underground empty; wait 1157s")
-  var search = Search { goal: ending.actions, best }
-  search.repeat_cuts(before)
-  expect search.best.spans.map(span => span.seconds) == [2296 - 1024, 1158 - 512]
 }

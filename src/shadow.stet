@@ -34,6 +34,11 @@ pub fn compare(history: History) -> List<Phase> {
   line_up(older, newer)
 }
 
+// Plays the history, and returns the start of each phase that has these actions.
+pub fn occurrences(history: History, actions: Actions) -> List<Int> {
+  compare(history).filter(phase => phase.actions == actions).map(phase => phase.start)
+}
+
 fn length(stretches: [Stretch]) -> Int {
   claim result == pump_by_second(stretches).size
 
