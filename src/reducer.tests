@@ -92,7 +92,7 @@ test "if the budget runs out, each history ends in its disagreement, with nothin
   expect_reduced(helpers.history_of("roof low; {trouble}"), budget)
 }
 
-test "once repeats have used their share of the budget, a new cause is still traced" {
+test "once one cause has used its share of the budget, a new cause is still traced" {
   // Both causes have the old pump starting on the borewell, while the new one still rests.
   fill = "roof not full; wait 1m; {flicker}; wait 1m; roof full; wait 1h; "
   tank_empty = "underground empty; {fill.repeat(100)}underground not empty"
