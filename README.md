@@ -186,7 +186,7 @@ minutes. Pumping for 30 seconds with no flow gives that source a fault, until re
   reading stops it and costs a rest. The old pump stays on the borewell.
 - A reduced history ends as its disagreement did, but may get there by another cause. To keep
   reports quick, a disagreement that keeps coming round, or whose cause is very old or tangled, may
-  share an earlier one's history. If it's the first of its kind it gets a made-up lookalike, which
+  share an earlier one's history. If it's the first of its kind it gets a made-up history, which
   as a last resort has changes that never happened, and can be longer than what did.
 
 ## What's proved
@@ -248,7 +248,7 @@ program runs.
 - That twice the days or the noise take about twice the work, even with a stuck switch or a fault
   that nobody resets, and that weeks of flapping, cuts or presses take less than a simulated year.
   slow/speed.sh times that by the clock.
-- That every kind of disagreement has a lookalike.
+- That every kind of disagreement has a made-up history.
 - That exactly 3660 days are allowed, and which line a longer history is refused at.
 - That a trial has the days of its diary, or those of `simulate` with the same old pump, and that it
   lasts 3660 days at most.

@@ -1,7 +1,7 @@
 // Chooses a short history for each disagreement: its own, an earlier one's, or a made-up one.
 import ./history { History, day_seconds }
 import ./inputs { Inputs }
-import ./lookalike
+import ./made_up
 import ./shadow { Actions, Phase }
 import ./shrinker
 import ./tracer { Tracer }
@@ -43,7 +43,7 @@ fn choose_history(
 fn make_up(history: History, disagreement: Phase) -> History {
   goal = disagreement.actions
   real = history.between(0, disagreement.start + 1)
-  found = lookalike.find(goal, real) else real
+  found = made_up.find(goal, real) else real
   shrinker.shrink(found, candidate => shadow.occurrences(candidate, goal).first())
 }
 

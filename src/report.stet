@@ -79,7 +79,7 @@ fn disagreements(history: History, phases: [Phase]) -> Text {
   var text = "{count}, reduced to {indexes_by_history.size.with_noun("history", "histories")}.\n"
   for steps, indexes in indexes_by_history {
     text.add("\n{headline(found[indexes[0]].actions)}\n")
-    for index in indexes { text.add("  #{index + 1} {occasion(found[index])}\n") }
+    for index in indexes { text.add("  #{index + 1} {time_and_length(found[index])}\n") }
     for step in steps { text.add("      {step}\n") }
   }
 
@@ -90,7 +90,7 @@ fn headline(actions: Actions) -> Text {
   "Old {describe(actions.older)}. New {describe(actions.newer)}."
 }
 
-fn occasion(phase: Phase) -> Text {
+fn time_and_length(phase: Phase) -> Text {
   length = notation.format_seconds(phase.seconds)
   "on day {day_number(phase.start)} at {time_of_day(phase.start)}, for {length}"
 }

@@ -60,13 +60,13 @@ fn expect_ends_in(found: History, goal: Actions) {
   expect found.spans.size <= 9
 }
 
-test "every kind of disagreement has a lookalike" {
+test "every kind of disagreement has a made-up history" {
   set_time_limit(2m)
   goal = each(every_kind())
   expect_ends_in(from_any_signals(goal) else panic("none was found"), goal)
 }
 
-test "a lookalike only changes what the real history does, even if both pumps act at once" {
+test "a made-up history only changes what the real one does, even if both pumps act at once" {
   real = helpers.history_of(
     "roof low; wait 1d; underground empty; wait 1d; underground not empty; wait 1d"
   )
@@ -80,7 +80,7 @@ test "a lookalike only changes what the real history does, even if both pumps ac
   expect found.spans.all(span => real.spans.any(each => each.inputs == span.inputs))
 }
 
-test "a lookalike changes other signals when the real ones can't do it in a few steps" {
+test "a made-up history changes other signals when the real ones can't do it in a few steps" {
   // With both lines dry, a fill takes 40 presses to reach its limit.
   day = "{press}; wait 10s; {flicker}; wait 8h; "
   real = helpers.history_of("roof low; underground line dry; borewell line dry; {day.repeat(120)}")
