@@ -18,35 +18,31 @@ faults, in the parts that are being replaced.
 8. **Reports.** Every disagreement is reported, with a history that really shows it, and that has no
    step or second to spare.
 9. **Trials.** Both houses get the same days, whatever either pump does, and the replacement keeps
-   all of its rules in its own house. Each roof's water adds up to the millilitre: the start plus all
-   that's lifted equals what's served, spilled and left.
+   all of its rules in its own house. Each roof's water adds up to the millilitre: the start plus
+   all that's lifted equals what's served, spilled and left.
 
 ## Other rules
 
 ### The controllers
-- A history begins with new controllers and steady power. The filter has its first readings in the
-  fourth second, and does again after each cut. A switch that chatters evenly keeps its last reading.
+- A history begins with steady power, so the replacement needn't wait 2 minutes at its start.
+- A switch that chatters evenly keeps its last reading.
 - A roof that reads both low and full is taken as full.
 - Changing source stops the pump, so it takes a rest. So does a run that a cut ends.
 - A fill's 2,400th pumped second ends it, even if a cut follows at once, and reading low doesn't put
-  that off. The stop is a "run limit". The next fill may begin at once, but the pump still rests.
+  that off. The next fill may begin at once with a fresh 40 minutes, but the pump still rests.
 - A press counts in the first second with power in which the button is down, and that second is part
   of its 40 minutes. Before the switches settle the roof doesn't read full, so a press then begins a
-  fill, which ends if it does.
+  fill, which ends if they settle on full.
 - If a press is still owed time at a run limit, the fill that finishes it begins in the next second
   with settled switches. It has a fresh 40 minutes instead if the roof reads low in that second, or
   there's a new press by then.
 
 ### Reports
-- A disagreement begins whenever a pump starts or stops and the two then differ, in whether they run
-  or in their source. It ends at the next start or stop. Being off for different reasons isn't one.
-- Disagreements that reduce to the same history are listed together, above one copy of it.
-- Only a whole day gets a chart. A column is 20 minutes, and shows the last source used in it.
-- A reduced history is of switch contacts and not of water, so a tank may empty in seconds there.
 - A disagreement is traced to its own cause, unless that's over 6 hours old and older than the last
-  disagreement in the same circumstances, or tracing runs out of a budget of work that grows with the
-  history's length. It then shares the history of the last one in the same circumstances, or else of
-  the last of its kind, or else gets a made-up one. The same input always gives the same report.
+  disagreement in the same circumstances, or tracing runs out of a budget of work that grows with
+  the history's length. It then shares the history of the last one in the same circumstances, or
+  else of the last of its kind, or else gets a made-up one. The same input always gives the same
+  report.
 - Two disagreements are of the same kind if each pump does the same, from the same source and for
   the same reason. Their circumstances are the same if the inputs are too, and so is what the pumps
   did at the start or stop before.

@@ -2,7 +2,53 @@
 import server/scenarios
 import ../main { expect_output }
 
-test "a simulated day gets a chart, both timelines and its reduced histories" with scenarios {
+test "simulate prints the day that README.md shows" with scenarios {
+  expected = """
+    Day 1
+                00       03       06       09       12       15       18       21
+      no power  ...................xxx......................................xx..........
+      old pump  ..................UU.UU........................UUU......................
+      new pump  ..................UU.UU........................UUU..............UUU.....
+      disagree  .....................!..........................................!!!.....
+
+                old                         new
+      00:00:00  off: switches not settled   off: switches not settled
+      06:15:32  starts: underground         starts: underground
+      06:20:39  stops: no power             stops: no power
+      07:07:55  starts: underground         off: resting                    #1
+      07:10:22  stops: no power             off: no power
+      07:10:42  starts: underground         off: resting                    #2
+      07:12:39  runs on: underground        starts: underground
+      07:36:35  stops: roof full            stops: roof full
+      15:58:32  starts: underground         starts: underground
+      16:23:13  stops: roof full            stops: roof full
+      21:20:36  off: no fill in progress    starts: underground             #3
+      22:00:36  off: no fill in progress    stops: run limit
+
+    3 disagreements, reduced to 2 histories.
+
+    Old starts: underground. New off: resting.
+      #1 on day 1 at 07:07:55, for 2m27s
+      #2 on day 1 at 07:10:42, for 1m57s
+          roof low
+          wait 4s
+          power off
+          wait 1s
+          power on
+          wait 4s
+
+    Old off: no fill in progress. New starts: underground.
+      #3 on day 1 at 21:20:36, for 40m
+          wait 3s
+          reset pressed
+          wait 1s
+
+    """
+  expect_output("simulate --days 1 --seed 27", "", expected)
+}
+
+test "a troubled day gets a chart, both timelines and a history for each disagreement"
+    with scenarios {
   expected = """
     Day 1
                 00       03       06       09       12       15       18       21
